@@ -1,0 +1,32 @@
+// Durations are exact fractions. If triplets were rounded, notes that only touch could overlap, and
+// the score would seem to have intervals that nobody plays.
+
+pub type Positive = Int where it >= 1
+
+// A length of time, in whatever unit the score uses.
+pub data Fraction { numerator: Positive, denominator: Positive }
+
+fn parse_positive(digits: Str) -> Positive? { Positive.of(try digits.parse_digits(10)) }
+
+fn lowest_terms(numerator: Positive, denominator: Positive) -> Fraction {
+  divisor = numerator.gcd(denominator)
+  Fraction { numerator: numerator / divisor, denominator: denominator / divisor }
+}
+
+// Reads a length above zero, such as "2", "1.5" or "1/3".
+pub fn parse(word: Str) -> Fraction? {
+  if word.cut('/') is (above, some(below)) {
+    return lowest_terms(try parse_positive(above), try parse_positive(below))
+  }
+
+  (whole, after_point) = word.cut('.')
+  if word.ends_with(".") { return none }  // "4." may be meant as a dotted note.
+  places = after_point else ""
+  lowest_terms(try parse_positive(whole + places), try Int(10).checked_pow(places.size))
+}
+
+expect parse("2") == Fraction { numerator: 2, denominator: 1 }
+expect parse(each("1.5", "3/2", "6/4")) == Fraction { numerator: 3, denominator: 2 }
+expect parse(".25") == Fraction { numerator: 1, denominator: 4 }
+expect parse(each("", ".", "0", "0.0", "1/0", "-1", "1/2/3", "1.2.3", "1e3", "4.")) is none
+expect parse("99999999999999999999") is none

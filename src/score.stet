@@ -1,0 +1,117 @@
+// Reads a score, and works out when each note sounds. README.md describes the format.
+import ./duration { Fraction, Positive }
+import ./pitch { KeyNumber, Spelling }
+
+// A key that's held down. Times are in ticks, which divide every duration in the score exactly.
+pub data Sound { key: KeyNumber, start: Size, end: Size } where start < end
+
+pub data Voice { first_line: Int, end: Size = 0 }
+pub data Score { sounds: List<Sound>, voices: List<Voice>, spelling: Spelling }
+
+pub type Mistake =
+  | unknown_word(Text)
+  | missing_duration
+  | missing_notes
+  | rest_in_chord
+  | bad_voice_line
+  | too_many_ticks
+
+pub data ScoreError { line: Int, mistake: Mistake }
+
+// A note, a chord, or a rest if it has no keys.
+type Entry { line: Int, voice: Size, keys: List<KeyNumber>, length: Fraction }
+
+type Reader {
+  line: Int = 0,
+  voice_name: Text = "",
+  voice_indexes: Map<Text, Size> = Map(),
+  voices: List<Voice> = [],
+  entries: List<Entry> = [],
+  spelling: Spelling = Spelling.new(),
+}
+
+fn Reader.error(self, take mistake: Mistake) -> ScoreError { ScoreError { line: @line, mistake } }
+
+fn Reader.add_entry(edit self, take keys: List<KeyNumber>, length: Fraction) {
+  voice: Size = @voice_indexes.get_or_insert(@voice_name, @voices.size)
+  if voice == @voices.size { @voices.push(Voice { first_line: @line }) }
+  @entries.push(Entry { line: @line, voice, keys, length })
+}
+
+// Reads the part of a line between commas. It has to end with a duration, or a note whose duration
+// was forgotten would silently join the next chord.
+fn Reader.read_entries(edit self, text: Str) {
+  var keys = List<KeyNumber>(), is_rest = false
+  for word in text.words() {
+    if word == "rest" or word == "r" {
+      if is_rest { fail @error(:missing_duration) }
+      is_rest = true
+    } else if pitch.parse_note(word) is some(note) {
+      keys.push(note.key)
+      @spelling.record(note)
+    } else {
+      length = duration.parse(word) else fail @error(:unknown_word(word))
+      if is_rest and not keys.is_empty() { fail @error(:rest_in_chord) }
+      if not is_rest and keys.is_empty() { fail @error(:missing_notes) }
+      @add_entry(replace(edit keys, []), length)
+      is_rest = false
+    }
+  }
+
+  if is_rest or not keys.is_empty() { fail @error(:missing_duration) }
+}
+
+// A hash begins a comment only at the start of a word, since inside one it's a sharp.
+fn without_comment(line: Str) -> Str {
+  for at, byte in line.bytes {
+    if byte == '#' and (at == 0 or line[at - 1].is_space()) { return line[..at] }
+  }
+
+  line
+}
+
+fn Reader.read_line(edit self, line: Str) {
+  @line += 1
+  text = without_comment(line).lower_ascii()
+  match text.words().list() {
+    ["voice", name] => @voice_name = name
+    ["voice", ..] => fail @error(:bad_voice_line)
+    else => for entries in text.split(',') { @read_entries(entries) }
+  }
+}
+
+// Returns the least common denominator of the entries' lengths.
+fn ticks_per_unit(entries: [Entry]) -> Positive {
+  var ticks: Positive = 1
+  for entry in entries {
+    denominator = entry.length.denominator
+    ticks = ticks.checked_mul(denominator / ticks.gcd(denominator))
+      else fail ScoreError { line: entry.line, mistake: :too_many_ticks }
+  }
+
+  ticks
+}
+
+fn end_time(start: Size, length: Fraction, unit: Positive) -> Size? {
+  ticks = try length.numerator.checked_mul(unit / length.denominator)
+  Size.of(try start.checked_add(ticks))
+}
+
+pub fn parse(text: Str) -> Score {
+  var reader = Reader {}
+  for line in text.trim_prefix("\u{feff}").replace("\r\n", "\n").replace("\r", "\n").lines() {
+    reader.read_line(line)
+  }
+
+  unit = ticks_per_unit(reader.entries)
+  var sounds = List<Sound>()
+  for entry in reader.entries {
+    edit voice = reader.voices[entry.voice]
+    start = voice.end
+    voice.end = end_time(start, entry.length, unit)
+      else fail ScoreError { line: entry.line, mistake: :too_many_ticks }
+    for key in entry.keys { sounds.push(Sound { key, start, end: voice.end }) }
+  }
+
+  Score { sounds, voices: reader.voices, spelling: reader.spelling }
+}

@@ -1,0 +1,48 @@
+fn times(text: Str) -> Text {
+  parse(text).sounds.map(sound => "{sound.key}:{sound.start}-{sound.end}").join(" ")
+}
+
+test "notes, chords and rests follow one another" {
+  text = each("C4 1\nrest 2\nE4 G4 1\n", "C4 1, R 2, e4 g4 1,", "C4 1 r 2\tE4 G4 1")
+  expect times(text) == "48:0-1 52:3-4 55:3-4"
+}
+
+test "voices start together, and one that's named again goes on from where it stopped" {
+  text = "voice right\nE4 1\nvoice left\nC4 3\nVoice Right\nG4 1\n"
+  expect times(text) == "52:0-1 48:0-3 55:1-2"
+  expect parse(text).voices == [Voice { first_line: 2, end: 2 }, Voice { first_line: 4, end: 3 }]
+}
+
+test "triplets add up exactly" {
+  expect times("C4 1/3 C4 1/3 C4 1/3\nvoice b\nE4 0.5 E4 1/2")
+    == "48:0-2 48:2-4 48:4-6 52:0-3 52:3-6"
+}
+
+test "comments, blank lines and a byte order mark are skipped, with any line ending" {
+  text = "\u{feff}# Prélude\n\nC#4 1 # the first bar, D4 1\nD4 1"
+  expect times(text.replace("\n", each("\n", "\r\n", "\r"))) == "49:0-1 50:1-2"
+}
+
+fn mistake_in(line: Str) -> Mistake? {
+  _ = parse(line) catch error { return error.mistake }
+  none
+}
+
+test mistake_in {
+  "H4 1"                                       => :unknown_word("h4")
+  "C4 0"                                       => :unknown_word("0")
+  "C4"                                         => :missing_duration
+  "C4, D4 1"                                   => :missing_duration
+  "rest"                                       => :missing_duration
+  "rest rest 1"                                => :missing_duration
+  "C4 1,5"                                     => :missing_notes
+  "C4 1 1/2"                                   => :missing_notes
+  "rest C4 1"                                  => :rest_in_chord
+  "voice"                                      => :bad_voice_line
+  "voice bass C3 1"                            => :bad_voice_line
+  "C4 9223372036854775807"                     => :too_many_ticks
+  "C4 1/4294967311, C4 1/4294967357"           => :too_many_ticks
+  "C4 72057594037927935, C4 72057594037927935" => :too_many_ticks
+}
+
+expect parse("C4 1\n\nD4\nE4 1") fails ScoreError { line: 3, mistake: :missing_duration }

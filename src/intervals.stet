@@ -1,0 +1,67 @@
+// The intervals between the twelve notes, and how harsh each is in a tuning.
+import ./pitch { PitchClass }
+
+// Sizes are whole thousandths of a cent, so that comparing one with the limit is exact.
+pub const cent = 1000
+pub const semitone = 100 * cent
+pub const octave = 12 * semitone
+
+// The most harshness that the player will accept.
+pub type Limit = Int where 0 <= it <= octave
+
+// How far each note is above its pitch in equal temperament.
+pub type Tuning = [Int; 12]
+
+pub const equal_temperament: Tuning = [0; 12]
+
+// The rows are in order of semitones. A consonance has one pure size. A dissonance has several, and
+// any size from the narrowest to the widest counts as pure.
+pub table Kind  | title: Str      | narrowest: Int | widest: Int {
+  minor_second  | "minor second"  | 70_673         | 111_731    // 25:24 to 16:15
+  major_second  | "major second"  | 182_404        | 203_910    // 10:9 to 9:8
+  minor_third   | "minor third"   | 315_641        | 315_641    // 6:5
+  major_third   | "major third"   | 386_314        | 386_314    // 5:4
+  fourth        | "fourth"        | 498_045        | 498_045    // 4:3
+  tritone       | "tritone"       | 582_512        | 617_488    // 7:5 to 10:7
+  fifth         | "fifth"         | 701_955        | 701_955    // 3:2
+  minor_sixth   | "minor sixth"   | 813_686        | 813_686    // 8:5
+  major_sixth   | "major sixth"   | 884_359        | 884_359    // 5:3
+  minor_seventh | "minor seventh" | 996_090        | 1_017_596  // 16:9 to 9:5
+  major_seventh | "major seventh" | 1_088_269      | 1_129_327  // 15:8 to 48:25
+}
+
+// Two notes that sound together, in any octaves, and for how long in all.
+pub data Interval { lower: PitchClass, upper: PitchClass, time: Int } where lower != upper, time > 0
+
+fn Interval.semitones(self) -> Int { (@upper - @lower + 12) % 12 }
+
+pub fn Interval.kind(self) -> Kind { Kind.all[@semitones() - 1] }
+
+// How much wider the interval is than in equal temperament.
+pub fn Interval.stretch(self, tuning: Tuning) -> Int { tuning[@upper] - tuning[@lower] }
+
+pub fn Interval.min_pure_stretch(self) -> Int { @kind().narrowest - @semitones() * semitone }
+pub fn Interval.max_pure_stretch(self) -> Int { @kind().widest - @semitones() * semitone }
+
+pub fn Interval.is_wide(self, tuning: Tuning) -> Bool { @stretch(tuning) > @max_pure_stretch() }
+
+// The interval's distance from pure.
+pub fn Interval.harshness(self, tuning: Tuning) -> Int {
+  stretch = @stretch(tuning)
+  max(0, max(stretch - @max_pure_stretch(), @min_pure_stretch() - stretch))
+}
+
+pub fn is_within(intervals: [Interval], tuning: Tuning, limit: Limit) -> Bool {
+  intervals.all(interval => interval.harshness(tuning) <= limit)
+}
+
+// The sum of squares that the tuning is chosen to minimize.
+pub fn weighted_squares(intervals: [Interval], tuning: Tuning) -> i128 {
+  var total: i128 = 0
+  for interval in intervals {
+    harshness = interval.harshness(tuning)
+    total += i128(interval.time) * i128(harshness * harshness)
+  }
+
+  total
+}

@@ -1,0 +1,108 @@
+// Finds some tuning within the limit, or the reason that there's none.
+//
+// Each interval bounds the difference between two notes. Such bounds can all be met unless their
+// graph has a negative cycle, and the costs of its shortest paths then meet them.
+import graph
+import ./intervals { Interval, Limit, Tuning, equal_temperament, is_within }
+import ./pitch { PitchClass }
+
+// An interval, followed from one of its notes to the other.
+pub data Link { interval: Interval, is_upward: Bool }
+
+pub fn Link.start(self) -> PitchClass {
+  if @is_upward { @interval.lower } else { @interval.upper }
+}
+
+fn Link.end(self) -> PitchClass {
+  if @is_upward { @interval.upper } else { @interval.lower }
+}
+
+// The most that the end's offset can exceed the start's while the interval is pure.
+fn Link.max_rise(self) -> Int {
+  if @is_upward { @interval.max_pure_stretch() } else { -@interval.min_pure_stretch() }
+}
+
+// A circle of intervals that comes back to its first note, but can't come back to the same pitch.
+pub data Conflict { circle: List<Link> } where circle.size > 0
+
+// How far the circle is from closing if all its intervals are pure.
+pub fn Conflict.gap(self) -> Int { -@circle.sum(link => link.max_rise()) }
+
+fn is_chain(links: [Link], intervals: [Interval]) -> Bool {
+  links.all(link => intervals.has(link.interval))
+    and every at in 1..links.size { links[at - 1].end() == links[at].start() }
+}
+
+fn Conflict.rules_out(self, intervals: [Interval], limit: Limit) -> Bool {
+  is_chain(@circle, intervals)
+    and @circle[@circle.size - 1].end() == @circle[0].start()
+    and @gap() > limit * @circle.size
+}
+
+// Returns each note's cost from the nearest note, or fails with a negative cycle.
+fn shortest_paths(intervals: [Interval], limit: Limit) -> Tuning {
+  links = intervals.map(interval => Link { interval, is_upward: true })
+    + intervals.map(interval => Link { interval, is_upward: false })
+  network = graph.Network.from_edges(12, links.map(link => (Int(link.start()), Int(link.end()))))
+    else panic("every link joins two of the twelve notes")
+  costs = links.map(link => i32(link.max_rise() + limit))
+  paths = network.bellman_ford(List.filled_by(12, note => note), costs) catch cycle {
+    fail Conflict { circle: cycle.edges.map(edge => links[edge]) }
+  }
+
+  var tuning = equal_temperament
+  for note in 0..12 {
+    tuning[note] = paths.cost(note) else panic("every note is a start")
+  }
+
+  tuning
+}
+
+// Returns a tuning that's within the limit, or fails with a Conflict.
+pub fn any_tuning(intervals: [Interval], limit: Limit) -> Tuning {
+  claim if succeeds { is_within(intervals, result, limit) }
+  claim if fails {
+    every tuning: Tuning { not is_within(intervals, tuning, limit) }
+  }
+
+  found = shortest_paths(intervals, limit) catch conflict {
+    if not conflict.rules_out(intervals, limit) { panic("a negative cycle is a conflict") }
+    prove every tuning: Tuning { not is_within(intervals, tuning, limit) } by {
+      if is_within(intervals, tuning, limit) {
+        rises_add_up(conflict.circle, intervals, tuning, limit)
+      }
+    }
+
+    fail conflict
+  }
+
+  if not is_within(intervals, found, limit) { panic("shortest paths meet every bound") }
+  found
+}
+
+// Within the limit, a chain's last note rises above its first by no more than its links allow.
+proof fn rises_add_up(chain: [Link], intervals: [Interval], tuning: Tuning, limit: Limit) {
+  require chain.size > 0, is_chain(chain, intervals), is_within(intervals, tuning, limit)
+  claim tuning[chain[chain.size - 1].end()] - tuning[chain[0].start()]
+    <= chain.sum(link => link.max_rise()) + limit * chain.size
+
+  if chain.size > 1 {
+    rises_add_up(chain[..chain.size - 1], intervals, tuning, limit)
+  }
+}
+
+// The smallest limit at which this circle's intervals can share its gap.
+pub fn Conflict.smallest_limit(self) -> Limit { @gap().ceil_div(@circle.size) }
+
+// Raises the limit until no conflict is left. The last one sets the smallest limit for the score.
+pub fn worst_conflict(intervals: [Interval], take first: Conflict) -> Conflict {
+  var worst = first
+  loop {
+    _ = any_tuning(intervals, worst.smallest_limit()) catch conflict {
+      worst = conflict
+      continue
+    }
+
+    return worst
+  }
+}

@@ -1,0 +1,29 @@
+// Intervals for the tests of several modules.
+import ./intervals { Interval }
+import ./pitch { PitchClass }
+import ./score
+import ./weights
+
+pub const circle_of_fifths = """
+  C3 G3 1, G3 D4 1, D3 A3 1, A3 E4 1, E3 B3 1, B3 F#4 1
+  F#3 C#4 1, C#3 G#3 1, G#3 Eb4 1, Eb3 Bb3 1, Bb3 F4 1, F3 C4 1
+  """
+
+// Four pure fifths overshoot a pure major third by the syntonic comma, 21.506 cents.
+pub const four_fifths_and_a_third = "C3 G3 1, G3 D4 1, D3 A3 1, A3 E4 1, C4 E4 1"
+
+pub fn intervals_in(text: Str) -> List<Interval> { weights.weigh(score.parse(text).sounds) }
+
+// Equal temperament meets any limit from 15.641 cents, so these are on both sides of possible.
+pub type SmallLimit = Int where 0 <= it <= 20
+
+pub type Semitones = Int where 1 <= it < 12
+pub data Dyad { lower: PitchClass, semitones: Semitones, extra_time: u8 }
+
+pub fn intervals_of(dyads: [Dyad]) -> List<Interval> {
+  dyads.map(dyad => Interval {
+    lower: dyad.lower,
+    upper: (dyad.lower + dyad.semitones) % 12,
+    time: Int(dyad.extra_time) + 1,
+  })
+}

@@ -3,7 +3,7 @@
 // Each interval bounds the difference between two notes. Such bounds can all be met unless their
 // graph has a negative cycle, and the costs of its shortest paths then meet them.
 import graph
-import ./intervals { Interval, Limit, Tuning, equal_temperament, is_within }
+import ./intervals { Interval, Limit, Tuning, equal_temperament, is_within, meets_limit }
 import ./pitch { PitchClass }
 
 // An interval, followed from one of its notes to the other.
@@ -60,15 +60,15 @@ fn shortest_paths(intervals: [Interval], limit: Limit) -> Tuning {
 
 // Returns a tuning that's within the limit, or fails with a Conflict.
 pub fn any_tuning(intervals: [Interval], limit: Limit) -> Tuning {
-  claim if succeeds { is_within(intervals, result, limit) }
+  claim if succeeds { meets_limit(intervals, result, limit) }
   claim if fails {
-    every tuning: Tuning { not is_within(intervals, tuning, limit) }
+    every tuning: Tuning { not meets_limit(intervals, tuning, limit) }
   }
 
   found = shortest_paths(intervals, limit) catch conflict {
     if not conflict.rules_out(intervals, limit) { panic("a negative cycle is a conflict") }
-    prove every tuning: Tuning { not is_within(intervals, tuning, limit) } by {
-      if is_within(intervals, tuning, limit) {
+    prove every tuning: Tuning { not meets_limit(intervals, tuning, limit) } by {
+      if meets_limit(intervals, tuning, limit) {
         rises_add_up(conflict.circle, intervals, tuning, limit)
       }
     }
@@ -82,7 +82,7 @@ pub fn any_tuning(intervals: [Interval], limit: Limit) -> Tuning {
 
 // Within the limit, a chain's last note rises above its first by no more than its links allow.
 proof fn rises_add_up(chain: [Link], intervals: [Interval], tuning: Tuning, limit: Limit) {
-  require chain.size > 0, is_chain(chain, intervals), is_within(intervals, tuning, limit)
+  require chain.size > 0, is_chain(chain, intervals), meets_limit(intervals, tuning, limit)
   claim tuning[chain[chain.size - 1].end()] - tuning[chain[0].start()]
     <= chain.sum(link => link.max_rise()) + limit * chain.size
 

@@ -51,7 +51,17 @@ pub fn Interval.harshness(self, tuning: Tuning) -> Int {
   max(0, max(stretch - @max_pure_stretch(), @min_pure_stretch() - stretch))
 }
 
+// The player's rule: no interval is narrower or wider than pure by more than the limit.
+pub spec fn meets_limit(intervals: [Interval], tuning: Tuning, limit: Limit) -> Bool {
+  every interval in intervals {
+    size = interval.semitones() * semitone + tuning[interval.upper] - tuning[interval.lower]
+    interval.kind().narrowest - limit <= size <= interval.kind().widest + limit
+  }
+}
+
 pub fn is_within(intervals: [Interval], tuning: Tuning, limit: Limit) -> Bool {
+  claim result == meets_limit(intervals, tuning, limit)
+
   intervals.all(interval => interval.harshness(tuning) <= limit)
 }
 

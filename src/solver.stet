@@ -1,0 +1,88 @@
+// Solves the bounded least squares problem for the twelve pitches.
+//
+// The cost and the bounds are convex functions of single notes and of differences between two. For
+// such a problem (L-natural convex, in Murota's "Discrete Convex Analysis"), a tuning is the best
+// of all if no group of notes can improve it by moving one unit up or down together. So the search
+// moves groups, by large steps and then by smaller ones, and needs no floats or tolerances.
+import arrays
+import ./feasibility
+import ./intervals { Interval, Limit, Tuning, is_within, meets_limit, weighted_squares }
+import ./pitch { PitchClass }
+
+// About 8 cents. This only affects how soon the search ends.
+const first_step = 8192
+
+// Where the score leaves a choice, the second part keeps the notes near equal temperament.
+fn cost(intervals: [Interval], tuning: Tuning) -> (i128, Int) {
+  (weighted_squares(intervals, tuning), tuning.sum(offset => offset * offset))
+}
+
+// A set of notes, with a bit for each.
+type Group = Int where 0 <= it <= all_notes
+
+const all_notes = 0xfff
+
+fn is_in(group: Group, note: PitchClass) -> Bool { ((group >> note) & 1) == 1 }
+
+fn moved(take tuning: Tuning, group: Group, step: Int) -> Tuning {
+  claim every note in 0..12 {
+    result[note] == (old tuning)[note] + if is_in(group, note) { step } else { 0 }
+  }
+
+  for note in 0..12 {
+    if is_in(group, note) { tuning[note] += step }
+  }
+
+  tuning
+}
+
+// Tries every group once in each direction, and keeps each move that helps.
+fn improved(
+  intervals: [Interval],
+  limit: Limit,
+  reference: PitchClass,
+  start: Tuning,
+  step: Int,
+) -> Tuning {
+  claim if meets_limit(intervals, start, limit) { meets_limit(intervals, result, limit) }
+  claim result[reference] == start[reference]
+
+  var best = start, best_cost = cost(intervals, start)
+  for group in 1..=all_notes {
+    if is_in(group, reference) { continue }
+    for signed_step in [step, -step] {
+      candidate = moved(best, group, signed_step)
+      if not is_within(intervals, candidate, limit) { continue }
+      candidate_cost = cost(intervals, candidate)
+      if candidate_cost < best_cost {
+        best = candidate
+        best_cost = candidate_cost
+      }
+    }
+  }
+
+  best
+}
+
+// Returns the best tuning that leaves the reference where it is, or fails with a Conflict.
+pub fn solve(intervals: [Interval], limit: Limit, reference: PitchClass) -> Tuning {
+  claim if succeeds {
+    meets_limit(intervals, result, limit) and result[reference] == 0
+  }
+
+  claim if fails {
+    every tuning: Tuning { not meets_limit(intervals, tuning, limit) }
+  }
+
+  start = feasibility.any_tuning(intervals, limit)
+  var best: Tuning = arrays.map(start, offset => offset - start[reference]), step = first_step
+  while step > 0 {
+    invariant meets_limit(intervals, best, limit) and best[reference] == 0
+
+    next = improved(intervals, limit, reference, best, step)
+    if next == best { step /= 2 }
+    best = next
+  }
+
+  best
+}

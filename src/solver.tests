@@ -1,0 +1,94 @@
+import ./samples { Dyad, SmallLimit, intervals_in, intervals_of }
+
+const no_limit = 1_200_000
+
+fn harshnesses(text: Str, limit: Limit) -> List<Int> {
+  found = intervals_in(text)
+  tuning = solve(found, limit, 9)
+  found.map(interval => interval.harshness(tuning))
+}
+
+test "a triad is pure, and the notes that aren't used stay in equal temperament" {
+  expect solve(intervals_in("C4 E4 G4 1"), no_limit, 0)
+    == [0, 0, 0, 0, -13_686, 0, 0, 1_955, 0, 0, 0, 0]
+}
+
+test "twelve equal fifths give equal temperament" {
+  expect solve(intervals_in(samples.circle_of_fifths), no_limit, 9) == [0; 12]
+}
+
+const long_third = "{samples.four_fifths_and_a_third}, C4 E4 1000000"
+
+test "a very long third gives quarter-comma meantone" {
+  expect harshnesses(long_third, no_limit).sorted() == [0, 5_376, 5_376, 5_377, 5_377]
+}
+
+test "the limit holds however little an interval weighs" {
+  expect harshnesses(long_third, 5_000) == [1_506, 5_000, 5_000, 5_000, 5_000]
+}
+
+test "a comma is shared in inverse proportion to time" {
+  // These three thirds share 41.058 cents as 1 to 2 to 3.
+  expect harshnesses("C4 E4 6, E4 G#4 3, G#3 C4 2", no_limit) == [6_843, 13_686, 20_529]
+}
+
+test "the longest durations don't overflow" {
+  expect harshnesses("C2 C3 C4 E4 G#4 E5 G#5 72057594037927935", no_limit).size == 4
+}
+
+// A second solver, by another method (ADMM, in floats). It gives each interval a stretch of its own
+// within the limit, and raises a price on any difference from the notes' until there's none.
+fn model_harshnesses(found: [Interval], limit: Limit) -> List<F64> {
+  var offsets = [0.0; 12]
+  var stretches = List.filled(found.size, 0.0), prices = List.filled(found.size, 0.0)
+  var distances = List.filled(found.size, 0.0)
+  loop {
+    var change = 0.0
+    for note in 0..12 {
+      var pull = 0.0, weight = 1.0
+      for at, interval in found {
+        if note != interval.lower and note != interval.upper { continue }
+        miss = stretches[at] - prices[at] - offsets[interval.upper] + offsets[interval.lower]
+        pull += if note == interval.upper { miss } else { -miss }
+        weight += 1.0
+      }
+
+      offsets[note] += pull / weight
+    }
+
+    for at, interval in found {
+      wanted = offsets[interval.upper] - offsets[interval.lower] + prices[at]
+      nearest = wanted.clamp(F64(interval.min_pure_stretch()), F64(interval.max_pure_stretch()))
+      error =
+        ((wanted - nearest) / (1.0 + F64(interval.time) / 50.0)).clamp(-F64(limit), F64(limit))
+      distances[at] = error.abs()
+      stretch = nearest + error
+      change += (stretch - stretches[at]).abs() + (wanted - stretch - prices[at]).abs()
+      stretches[at] = stretch
+      prices[at] = wanted - stretch
+    }
+
+    if change < 1e-5 { return distances }
+  }
+}
+
+test "both solvers find a pure tuning that the model approaches slowly" {
+  found =
+    intervals_in("C#4 F4 1, C4 F4 1") + List.filled(18, Interval { lower: 0, upper: 1, time: 1 })
+  expect weighted_squares(found, solve(found, 3000, 0)) == 0
+  expect model_harshnesses(found, 3000).all(harshness => harshness < 10.0)
+}
+
+test "agrees with a second solver to a hundredth of a cent" (
+  dyads: [Dyad; 20],
+  cents: SmallLimit,
+  reference: PitchClass,
+) {
+  set_time_limit(120s)
+  found = intervals_of(dyads)
+  limit = cents * 1000
+  tuning = solve(found, limit, reference) catch _ { return }
+  for at, expected in model_harshnesses(found, limit) {
+    expect (F64(found[at].harshness(tuning)) - expected).abs() < 10.0
+  }
+}

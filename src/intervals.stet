@@ -1,10 +1,17 @@
 // The intervals between the twelve notes, and how harsh each is in a tuning.
 import ./pitch { PitchClass }
+import ./speech
 
 // Sizes are whole thousandths of a cent, so that comparing one with the limit is exact.
 pub const cent = 1000
 pub const semitone = 100 * cent
 pub const octave = 12 * semitone
+
+pub type Cents = Decimal(3)
+
+pub fn in_cents(size: Int) -> Text { speech.quantity(Cents.units(size).text(), "cent") }
+
+pub fn round_to_tenth(size: Int) -> Int { (size + 50 * size.sign()) / 100 * 100 }
 
 // The most harshness that the player will accept.
 pub type Limit = Int where 0 <= it <= octave

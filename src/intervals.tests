@@ -36,3 +36,9 @@ test "an interval may reach the limit, but not pass it" {
   expect not is_within(third, equal_temperament, 13_685)
   expect weighted_squares(third, equal_temperament) == 2 * 13_686 * 13_686
 }
+
+test round_to_tenth {
+  49      => 0
+  50      => 100
+  -13_686 => -13_700
+}

@@ -9,7 +9,7 @@ import ./pitch { PitchClass }
 // An interval, followed from one of its notes to the other.
 pub data Link { interval: Interval, is_upward: Bool }
 
-pub fn Link.start(self) -> PitchClass {
+fn Link.start(self) -> PitchClass {
   if @is_upward { @interval.lower } else { @interval.upper }
 }
 

@@ -39,12 +39,6 @@ pub fn spell(word: Str) -> Text {
   if characters.size > max_spelled_characters { "{names}, and so on" } else { names }
 }
 
-// Joins items as in "C, E and G".
-pub fn join_with_and(items: [Text]) -> Text {
-  if items.size < 2 { return items.join("") }
-  "{items[..items.size - 1].join(", ")} and {items[items.size - 1]}"
-}
-
 // Gives a number its unit, as in "1 cent" or "2.5 cents".
 pub fn quantity(number: Str, unit: Str) -> Text {
   short = number.without_trailing_zeros()

@@ -18,12 +18,6 @@ test spell {
 
 test "any word can be spelled aloud" (word: Text) { expect is_speakable("It is {spell(word)}.") }
 
-test "a list is joined as it's spoken" {
-  expect join_with_and(["C"]) == "C"
-  expect join_with_and(["C", "E"]) == "C and E"
-  expect join_with_and(["C", "E", "G"]) == "C, E and G"
-}
-
 test quantity {
   "1.000", "cent" => "1 cent"
   "2.50", "cent"  => "2.5 cents"

@@ -1,0 +1,90 @@
+// Explains how a tuning suits the piece, or why there's none.
+import ./feasibility { Conflict }
+import ./intervals { Interval, Limit, Tuning, in_cents, round_to_tenth, weighted_squares }
+import ./pitch { Spelling }
+import ./speech { Sentence }
+
+// A long list is hard to take in by ear.
+const described_intervals = 5
+
+fn name(interval: Interval, spelling: Spelling) -> Text {
+  lower = spelling.class_name(interval.lower)
+  "{interval.kind().title} from {lower} up to {spelling.class_name(interval.upper)}"
+}
+
+fn quality(interval: Interval, tuning: Tuning, limit: Limit) -> Text {
+  // Rounding mustn't make an interval that's within the limit sound as if it were past it.
+  harshness = min(round_to_tenth(interval.harshness(tuning)), limit)
+  if harshness == 0 { return "pure" }
+  "{in_cents(harshness)} {if interval.is_wide(tuning) { "wide" } else { "narrow" }}"
+}
+
+fn total_time(found: [Interval]) -> F64 { found.sum(interval => F64(interval.time)) }
+
+fn share(interval: Interval, found: [Interval]) -> Text {
+  percent = 100.0 * F64(interval.time) / total_time(found)
+  if percent < 1.0 { "under 1 percent" } else { "{percent.round()} percent" }
+}
+
+// The root mean square, weighted by time.
+fn typical_harshness(found: [Interval], tuning: Tuning) -> Text {
+  size = (F64(weighted_squares(found, tuning)) / total_time(found)).sqrt()
+  in_cents(round_to_tenth(size.to_int() else panic("the total time is above zero")))
+}
+
+// `found` has the score's intervals, longest first.
+pub fn of_tuning(
+  found: [Interval],
+  tuning: Tuning,
+  limit: Limit,
+  spelling: Spelling,
+) -> List<Sentence> {
+  // She's never told that the limit is met unless it is.
+  proved require intervals.meets_limit(found, tuning, limit)
+
+  harshest = found.max_by(interval => interval.harshness(tuning))
+    else return ["No notes sound together, apart from any octaves, so this is equal temperament."]
+
+  var sentences: List<Sentence> = [
+    "This tuning keeps every interval in the piece within your limit of {in_cents(limit)} from pure.",
+  ]
+
+  if round_to_tenth(harshest.harshness(tuning)) == 0 {
+    sentences.push("They are all pure.")
+  } else {
+    sentences.push(
+      "The harshest is the {name(harshest, spelling)}, which is {quality(harshest, tuning, limit)}."
+    )
+  }
+
+  typical = typical_harshness(found, tuning)
+  equal = typical_harshness(found, intervals.equal_temperament)
+  sentences.push("A typical interval is {typical} from pure, against {equal} in equal temperament.")
+  sentences.push("The intervals that sound longest have the most weight.")
+  for interval in found.first_items(described_intervals) {
+    weight = "has {share(interval, found)} of the weight"
+    sentences.push(
+      "The {name(interval, spelling)} {weight}, and is {quality(interval, tuning, limit)}."
+    )
+  }
+
+  sentences
+}
+
+pub fn of_conflict(worst: Conflict, limit: Limit, spelling: Spelling) -> List<Sentence> {
+  var sentences: List<Sentence> = [
+    "This request is impossible.",
+    "No tuning keeps every interval in the piece within your limit of {in_cents(limit)} from pure.",
+    "Try a limit of {in_cents(worst.smallest_limit().round_up(100))} or more.",
+    "The cause is a circle of {worst.circle.size} intervals that leads back to its first note.",
+  ]
+
+  for at, link in worst.circle {
+    lead = if at == 0 { "It begins with" } else { "Then comes" }
+    sentences.push("{lead} the {name(link.interval, spelling)}.")
+  }
+
+  gap = in_cents(round_to_tenth(worst.gap()))
+  sentences.push("If they were all pure, the circle would miss by {gap}, which they have to share.")
+  sentences
+}

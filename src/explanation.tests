@@ -1,0 +1,42 @@
+import ./samples { intervals_in }
+import ./solver
+
+fn explain(text: Str, limit: Limit) -> Text {
+  found = intervals_in(text)
+  tuning = solver.solve(found, limit, 9) catch conflict {
+    worst = feasibility.worst_conflict(found, conflict)
+    return of_conflict(worst, limit, Spelling.new()).join("\n")
+  }
+
+  of_tuning(found, tuning, limit, Spelling.new()).join("\n")
+}
+
+test "a tuning is explained by its harshest and its longest intervals" {
+  expect explain("C4 E4 6, E4 G#4 3, C4 G#4 2", 22_000) == """
+    This tuning keeps every interval in the piece within your limit of 22 cents from pure.
+    The harshest is the minor sixth from C up to G sharp, which is 20.5 cents narrow.
+    A typical interval is 12.4 cents from pure, against 13.7 cents in equal temperament.
+    The intervals that sound longest have the most weight.
+    The major third from C up to E has 55 percent of the weight, and is 6.8 cents wide.
+    The major third from E up to G sharp has 27 percent of the weight, and is 13.7 cents wide.
+    The minor sixth from C up to G sharp has 18 percent of the weight, and is 20.5 cents narrow.
+    """
+}
+
+test "an impossible request gets its cause, and a limit that works" {
+  expect explain("C4 E4 G#4 1", 10_000) == """
+    This request is impossible.
+    No tuning keeps every interval in the piece within your limit of 10 cents from pure.
+    Try a limit of 13.7 cents or more.
+    The cause is a circle of 3 intervals that leads back to its first note.
+    It begins with the major third from C up to E.
+    Then comes the major third from E up to G sharp.
+    Then comes the minor sixth from C up to G sharp.
+    If they were all pure, the circle would miss by 41.1 cents, which they have to share.
+    """
+}
+
+expect explain("C4 E4 G#4 1", 13_686).contains("which is 13.686 cents")
+expect explain("C4 E4 1000, C4 G4 1", 0).contains("has under 1 percent of the weight, and is pure.")
+expect explain("C4 E4 G4 1", 0).contains("They are all pure.")
+expect explain("C4 1, E4 1", 0).ends_with("so this is equal temperament.")

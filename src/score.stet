@@ -1,6 +1,7 @@
 // Reads a score, and works out when each note sounds. README.md describes the format.
 import ./duration { Fraction, Positive }
 import ./pitch { KeyNumber, Spelling }
+import ./speech { Sentence }
 
 // A key that's held down. Times are in ticks, which divide every duration in the score exactly.
 pub data Sound { key: KeyNumber, start: Size, end: Size } where start < end
@@ -17,6 +18,20 @@ pub type Mistake =
   | too_many_ticks
 
 pub data ScoreError { line: Int, mistake: Mistake }
+
+pub fn ScoreError.message(self) -> Sentence {
+  problem = match @mistake {
+    :unknown_word(word) => "a word is not a note with its octave, a rest, or a duration above zero."
+      + " It is spelled {speech.spell(word)}"
+    :missing_duration => "a note or a rest has no duration after it"
+    :missing_notes => "a duration has no note or rest before it"
+    :rest_in_chord => "a rest and a note share one duration"
+    :bad_voice_line => "the word voice needs a name of one word after it, and nothing more"
+    :too_many_ticks => "the durations become too long or too finely divided to add up exactly"
+  }
+
+  "On line {@line} of the score, {problem}."
+}
 
 // A note, a chord, or a rest if it has no keys.
 type Entry { line: Int, voice: Size, keys: List<KeyNumber>, length: Fraction }

@@ -2,7 +2,7 @@
 import ./intervals { Tuning }
 import ./order { Comparison, Reference, key_for, lowest_key }
 import ./pitch { PitchClass, Spelling, class_of }
-import ./speech { Sentence, quantity }
+import ./speech { Sentence }
 
 fn copy_reference(note: PitchClass, reference: Reference, spelling: Spelling) -> Text {
   octaves = (key_for(note) - reference.key) / 12
@@ -16,6 +16,19 @@ fn copy_reference(note: PitchClass, reference: Reference, spelling: Spelling) ->
   "Tune {spelling.key_name(key_for(note))} {place} your reference, with no beats."
 }
 
+// A harpsichord's note dies away long before a minute is up.
+fn counting_hint(beats_a_minute: Int) -> Text {
+  per_second = F64(beats_a_minute) / 60.0
+  if beats_a_minute < 6 { return ", which is almost pure" }
+  if beats_a_minute < 57 {
+    return ", about one every {(1.0 / per_second).round_to(1)} seconds"
+  }
+
+  hint = ", about {per_second.round_to(1)} a second"
+  if beats_a_minute <= order.max_easy_beats { return hint }
+  "{hint}. That is fast, so count in fours, about {(beats_a_minute + 2) / 4} groups a minute"
+}
+
 // Beats sound the same on both sides of pure, so she starts from pure and is told which way to go.
 fn tune_by_ear(note: PitchClass, against: Comparison, spelling: Spelling) -> Text {
   name = spelling.key_name(key_for(note))
@@ -27,15 +40,8 @@ fn tune_by_ear(note: PitchClass, against: Comparison, spelling: Spelling) -> Tex
 
   direction = if is_above == (against.beats > 0) { "raise" } else { "lower" }
   speed = against.beats.abs()
-  var text =
-    "{start}, then {direction} {name} until you count {quantity("{speed}", "beat")} a minute"
-  if speed > 60 { text += ", about {(F64(speed) / 60.0).round_to(1)} a second" }
-  text += "."
-  if speed > order.max_easy_beats {
-    text += " That is fast, so count in fours, about {(speed + 2) / 4} groups a minute."
-  }
-
-  text
+  count = "{speed.with_noun("beat", "beats")} a minute{counting_hint(speed)}"
+  "{start}, then {direction} {name} until you count {count}."
 }
 
 pub fn tuning_order(tuning: Tuning, reference: Reference, spelling: Spelling) -> List<Sentence> {

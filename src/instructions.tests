@@ -5,9 +5,11 @@ fn step_text(note: PitchClass, source: PitchClass, beats: Int) -> Text {
 test "a step says which way to turn from pure" {
   expect step_text(4, 9, 0) == "Tune E 4 a pure fifth above A 3, with no beats."
   expect step_text(4, 9, -45)
-    == "Tune E 4 a pure fifth above A 3, then lower E 4 until you count 45 beats a minute."
+    == "Tune E 4 a pure fifth above A 3, then lower E 4 until you count 45 beats a minute,"
+      + " about one every 1.3 seconds."
   expect step_text(9, 4, -1)
-    == "Tune A 3 a pure fifth below E 4, then raise A 3 until you count 1 beat a minute."
+    == "Tune A 3 a pure fifth below E 4, then raise A 3 until you count 1 beat a minute,"
+      + " which is almost pure."
   expect step_text(4, 9, 45).contains("raise E 4")
   expect step_text(9, 4, 45).contains("lower A 3")
 }

@@ -1,0 +1,19 @@
+#!/bin/sh
+# Tunes for a score of a million notes in four voices, in which every interval sounds.
+set -eu
+
+awk 'BEGIN {
+  split("C C# D Eb E F F# G G# A Bb B", names, " ")
+  seed = 1
+  for (voice = 2; voice <= 5; voice++) {
+    print "voice v" voice
+    for (note = 0; note < 250000; note++) {
+      seed = (seed * 75 + 74) % 65537
+      print names[seed % 12 + 1] voice, "1/" ((note + voice) % 4 + 1)
+    }
+  }
+}' > score
+
+"$PROGRAM" score --limit 15.7 > out
+[ "$(grep -c '^Step ' out)" = 12 ]
+head -n 1 out | grep -q 'within your limit of 15.7 cents'

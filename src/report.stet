@@ -2,6 +2,7 @@
 import ./explanation
 import ./feasibility
 import ./instructions
+import ./intervals { Tuning, meets_limit }
 import ./pitch
 import ./request { Request }
 import ./score { Score, Voice }
@@ -26,6 +27,13 @@ fn uneven_voice_warnings(voices: [Voice]) -> List<Sentence> {
 }
 
 pub fn write(piece: Score, wish: Request) -> Report {
+  // She's only told that it's impossible when no tuning would do.
+  claim if not result.is_possible {
+    every tuning: Tuning {
+      not meets_limit(weights.weigh(piece.sounds), tuning, wish.limit)
+    }
+  }
+
   Request { limit, reference } = wish
   warnings = uneven_voice_warnings(piece.voices)
   found = weights.weigh(piece.sounds)

@@ -4,7 +4,6 @@
 // such a problem (L-natural convex, in Murota's "Discrete Convex Analysis"), a tuning is the best
 // of all if no group of notes can improve it by moving one unit up or down together. So the search
 // moves groups, by large steps and then by smaller ones, and needs no floats or tolerances.
-import arrays
 import ./feasibility
 import ./intervals { Interval, Limit, Tuning, is_within, meets_limit, weighted_squares }
 import ./pitch { PitchClass }
@@ -34,6 +33,14 @@ fn moved(take tuning: Tuning, group: Group, step: Int) -> Tuning {
   }
 
   tuning
+}
+
+fn relative_to(reference: PitchClass, tuning: Tuning) -> Tuning {
+  claim every note in 0..12 { result[note] == tuning[note] - tuning[reference] }
+
+  var shifted = tuning
+  for note in 0..12 { shifted[note] = tuning[note] - tuning[reference] }
+  shifted
 }
 
 // Tries every group once in each direction, and keeps each move that helps.
@@ -75,7 +82,7 @@ pub fn solve(intervals: [Interval], limit: Limit, reference: PitchClass) -> Tuni
   }
 
   start = feasibility.any_tuning(intervals, limit)
-  var best: Tuning = arrays.map(start, offset => offset - start[reference]), step = first_step
+  var best = relative_to(reference, start), step = first_step
   while step > 0 {
     invariant meets_limit(intervals, best, limit) and best[reference] == 0
 

@@ -18,3 +18,20 @@
    sounds.
 5. If I count the beats that I'm told to, I get the tuning that was described.
 6. Everything that I'm told can be spoken. Nothing depends on visual layout.
+
+## Other rules
+- Octaves are pure, and a compound interval is judged as its simple one, so a tenth is a third.
+- A note that's doubled at the octave makes its own intervals, so they weigh more. One key that two
+  voices hold counts once.
+- Notes that only follow one another make no interval, and the limit doesn't apply to them.
+- Where the score leaves a choice, notes stay as near to equal temperament as they can. A score with
+  no intervals gets equal temperament, and one with no notes is refused.
+- A voice that ends before the longest gets a warning, and is silent from there on.
+- Durations that can't be added exactly in 56 bits are refused, and never rounded.
+- A pitch more than half an octave from its note's modern pitch is refused, as a slip that could
+  break strings.
+- A black key is named as the score most often spells it, and a white key by its own letter.
+- Steps use fifths, fourths, thirds and sixths, and prefer slow beats, fifths and fourths. A step
+  beats more than six times a second only if every order has such a step.
+- The explanation calls an interval pure if it's within a twentieth of a cent. Its "typical"
+  interval is the root mean square, weighted by time.

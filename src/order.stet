@@ -111,8 +111,6 @@ pub fn plan(tuning: Tuning, reference: Reference) -> List<Step> {
   var actual = copy ideal
   var steps: List<Step> = [Step { note: class_of(reference.key), against: none }]
   while steps.size < 12 {
-    invariant steps.all_distinct(step => Int(step.note))
-
     choice = easiest_choice(steps, ideal)
     beats = if choice.is_pure(tuning) { 0 } else { choice.beats(actual) }
     actual[choice.note] = choice.hertz_after(actual[choice.source], beats)

@@ -84,6 +84,7 @@ pub fn solve(intervals: [Interval], limit: Limit, reference: PitchClass) -> Tuni
   start = feasibility.any_tuning(intervals, limit)
   var best = relative_to(reference, start), step = first_step
   while step > 0 {
+    // The search starts within the limit, and never leaves it.
     invariant meets_limit(intervals, best, limit) and best[reference] == 0
 
     next = improved(intervals, limit, reference, best, step)

@@ -54,9 +54,8 @@ with none past your limit. NOTES.md has the finer rules.
 
 Proved, for every run that finishes:
 - The order has twelve steps, and sets each note exactly once, from the reference or an earlier note.
-- No interval that was found in the score is past your limit in the chosen tuning, and the
-  reference keeps its pitch. The search's starting point is checked on every run, and the search is
-  proved to stay within the limit from there.
+- No interval that was found in the score is past your limit in the chosen tuning. The search's
+  starting point is checked on every run, and it's proved to stay within the limit from there.
 - A request is called impossible only if no tuning, in thousandths of a cent, meets it. The
   conflict is checked on every run, and one that passes is proved to rule out every tuning.
 

@@ -1,3 +1,5 @@
+import ./drawn
+
 fn weights_of(text: Str) -> Text {
   weigh(score.parse(text).sounds)
     .map(interval => "{interval.kind().title} {interval.time}")
@@ -31,4 +33,20 @@ test "agrees with listening at every tick" (notes: List<(FewKeys, Tick, Tick)>) 
   found = weigh(sounds)
   expect found.size == heard.size
   expect found.all(interval => heard.get((interval.lower, interval.upper)) == interval.time)
+}
+
+test "a written score has just the intervals that are heard in it" (entries: List<drawn.Entry>) {
+  piece = score.parse(drawn.written(entries))
+  heard = drawn.listen(entries)
+  found = weigh(piece.sounds)
+  expect found.map(interval => (Int(interval.lower), Int(interval.upper))).sorted()
+    == heard.keys().sorted()
+  expect found.map(interval => -interval.time).is_sorted()
+
+  // The two count time in different ticks, so each is taken as a share of the whole piece.
+  length = piece.voices.map(voice => voice.end).max() else 0
+  for interval in found {
+    expect interval.time * drawn.total_ticks(entries)
+      == heard[(interval.lower, interval.upper)] * length
+  }
 }

@@ -23,6 +23,9 @@ twelve pitches. A step sounds like this:
 > Step 3. Tune E 4 a pure fifth above A 3, then lower E 4 until you count 54 beats a minute, about
 > one every 1.1 seconds.
 
+Counts are whole beats a minute. Where rounding would take an interval past your limit, a count has
+one or two decimals.
+
 If your limit is impossible, you hear which intervals conflict, and the smallest limit that works,
 to a tenth of a cent. The exit code is 0 for a tuning, 1 for an impossible request, and 2 for a
 mistake in the score or the command.
@@ -67,5 +70,3 @@ Only tested:
 - That the tuning is the best within the limit, against a second solver that uses another method.
 - That the suggested limit is the smallest, and that a run always finishes.
 - The beats, and putting the order into words. A test follows the printed steps as a tuner would.
-  Counts are whole beats a minute, so an interval that's set by them can differ from the chosen
-  tuning, and so pass the limit, by up to a tenth of a cent.

@@ -1,8 +1,10 @@
 // Puts the tuning order and the twelve pitches into words.
 import ./intervals { Tuning }
-import ./order { Comparison, Reference, key_for, lowest_key }
+import ./order { Comparison, Reference, Step, beat, key_for, lowest_key }
 import ./pitch { PitchClass, Spelling, class_of }
 import ./speech { Sentence }
+
+type Beats = Decimal(2)
 
 fn copy_reference(note: PitchClass, reference: Reference, spelling: Spelling) -> Text {
   octaves = (key_for(note) - reference.key) / 12
@@ -17,16 +19,16 @@ fn copy_reference(note: PitchClass, reference: Reference, spelling: Spelling) ->
 }
 
 // A harpsichord's note dies away long before a minute is up.
-fn counting_hint(beats_a_minute: Int) -> Text {
-  per_second = F64(beats_a_minute) / 60.0
-  if beats_a_minute < 6 { return ", which is almost pure" }
-  if beats_a_minute < 57 {
+fn counting_hint(speed: Int) -> Text {
+  per_second = F64(speed) / F64(60 * beat)
+  if speed < 6 * beat { return ", which is almost pure" }
+  if speed < 57 * beat {
     return ", about one every {(1.0 / per_second).round_to(1)} seconds"
   }
 
   hint = ", about {per_second.round_to(1)} a second"
-  if beats_a_minute <= order.max_easy_beats { return hint }
-  "{hint}. That is fast, so count in fours, about {(beats_a_minute + 2) / 4} groups a minute"
+  if speed <= order.max_easy_beats { return hint }
+  "{hint}. That is fast, so count in fours, about {(speed + 2 * beat) / (4 * beat)} groups a minute"
 }
 
 // Beats sound the same on both sides of pure, so she starts from pure and is told which way to go.
@@ -35,22 +37,23 @@ fn tune_by_ear(note: PitchClass, against: Comparison, spelling: Spelling) -> Tex
   is_above = key_for(note) > key_for(against.source)
   side = if is_above { "above" } else { "below" }
   source = spelling.key_name(key_for(against.source))
-  start = "Tune {name} a pure {against.kind.title} {side} {source}"
+  start = "Tune {name} a pure {against.consonance.kind.title} {side} {source}"
   if against.beats == 0 { return "{start}, with no beats." }
 
   direction = if is_above == (against.beats > 0) { "raise" } else { "lower" }
   speed = against.beats.abs()
-  count = "{speed.with_noun("beat", "beats")} a minute{counting_hint(speed)}"
+  number = Beats.units(speed).text().with_commas()
+  count = "{speech.quantity(number, "beat")} a minute{counting_hint(speed)}"
   "{start}, then {direction} {name} until you count {count}."
 }
 
-pub fn tuning_order(tuning: Tuning, reference: Reference, spelling: Spelling) -> List<Sentence> {
+pub fn tuning_order(steps: [Step], reference: Reference, spelling: Spelling) -> List<Sentence> {
   var sentences: List<Sentence> = [
     "Your reference is {spelling.key_name(reference.key)} at {reference.hertz} hertz.",
     "There are 12 steps, all from F 3 up to E 4, where middle C is C 4.",
   ]
 
-  for at, step in order.plan(tuning, reference) {
+  for at, step in steps {
     action = match step.against {
       none => copy_reference(step.note, reference, spelling)
       some(against) => tune_by_ear(step.note, against, spelling)

@@ -1,5 +1,5 @@
 // Plans the order in which to set the twelve notes by ear, and the beats to count for each.
-import ./intervals { Kind, Tuning, octave, semitone }
+import ./intervals { Kind, Tuning, equal_temperament, octave, semitone }
 import ./pitch { KeyNumber, PitchClass, class_of }
 
 // A tuning fork, or any other pitch to start from.
@@ -17,54 +17,66 @@ pub fn key_for(note: PitchClass) -> KeyNumber { lowest_key + (note - lowest_key)
 
 // The intervals that can be tuned by ear. Each beats where a partial of the lower note nearly meets
 // one of the upper. Higher partials are fainter, which the handicap prices in beats a minute.
-table Consonance | kind: Kind   | lower_partial: F64 | upper_partial: F64 | handicap: Int {
-  fifth          | :fifth       | 3.0                | 2.0                | 0
-  fourth         | :fourth      | 4.0                | 3.0                | 0
-  major_third    | :major_third | 5.0                | 4.0                | 90
-  major_sixth    | :major_sixth | 5.0                | 3.0                | 150
-  minor_third    | :minor_third | 6.0                | 5.0                | 180
-  minor_sixth    | :minor_sixth | 8.0                | 5.0                | 300
+pub table Consonance | kind: Kind   | lower_partial: F64 | upper_partial: F64 | handicap: Int {
+  fifth              | :fifth       | 3.0                | 2.0                | 0
+  fourth             | :fourth      | 4.0                | 3.0                | 0
+  major_third        | :major_third | 5.0                | 4.0                | 90
+  major_sixth        | :major_sixth | 5.0                | 3.0                | 150
+  minor_third        | :minor_third | 6.0                | 5.0                | 180
+  minor_sixth        | :minor_sixth | 8.0                | 5.0                | 300
 }
 
-// Six beats a second.
-pub const max_easy_beats = 360
+// Beats are in hundredths of a beat a minute, which places a note to a thousandth of a cent.
+pub const beat = 100
 
-// How to set a note against another. The beats are per minute, and negative if it's narrow.
-pub data Comparison { source: PitchClass, kind: Kind, beats: Int }
+// Six beats a second.
+pub const max_easy_beats = 360 * beat
+
+// How to set a note against another. The beats are negative if the interval is narrow.
+pub data Comparison { source: PitchClass, consonance: Consonance, beats: Int }
 
 // A step with no comparison copies the reference.
 pub data Step { note: PitchClass, against: Comparison? }
 
-type Choice { note: PitchClass, source: PitchClass, consonance: Consonance }
-
-fn Choice.lower(self) -> PitchClass { class_of(min(key_for(@note), key_for(@source))) }
-fn Choice.upper(self) -> PitchClass { class_of(max(key_for(@note), key_for(@source))) }
-
-fn Choice.beats(self, hertz: [F64]) -> Int {
-  per_second =
-    @consonance.upper_partial * hertz[@upper()] - @consonance.lower_partial * hertz[@lower()]
-  (60.0 * per_second).round().to_int() else panic("pitches are finite")
+pub fn Step.is_fast(self) -> Bool {
+  @against is some(against) and against.beats.abs() > max_easy_beats
 }
 
-// The pitch that the note gets from counting these beats.
-fn Choice.hertz_after(self, source_hertz: F64, beats: Int) -> F64 {
-  per_second = F64(beats) / 60.0
-  if @note == @upper() {
-    (@consonance.lower_partial * source_hertz + per_second) / @consonance.upper_partial
-  } else {
-    (@consonance.upper_partial * source_hertz - per_second) / @consonance.lower_partial
-  }
+// A note, and the one that it's set against.
+pub data Choice { note: PitchClass, source: PitchClass, consonance: Consonance }
+
+// This is 1 if the note is above its source, and -1 if it's below.
+fn Choice.side(self) -> Int { (key_for(@note) - key_for(@source)).sign() }
+
+// The note's offset when it's pure against its source.
+fn Choice.pure_offset(self, tuning: Tuning) -> Int {
+  equal_distance = (key_for(@note) - key_for(@source)) * semitone
+  tuning[@source] + @side() * @consonance.kind.narrowest - equal_distance
 }
 
-fn Choice.is_pure(self, tuning: Tuning) -> Bool {
-  equal_size = (key_for(@upper()) - key_for(@lower())) * semitone
-  equal_size + tuning[@upper()] - tuning[@lower()] == @consonance.kind.narrowest
+// The frequency of the source's partial that beats, in the same unit as the beats.
+fn Choice.source_partial(self, tuning: Tuning, reference: Reference) -> F64 {
+  partial = if @side() > 0 { @consonance.lower_partial } else { @consonance.upper_partial }
+  partial * reference.hertz_of(key_for(@source), tuning) * F64(60 * beat)
+}
+
+pub fn Choice.beats(self, tuning: Tuning, reference: Reference) -> Int {
+  ratio = (F64(tuning[@note] - @pure_offset(tuning)) / F64(octave)).exp2()
+  rise = @source_partial(tuning, reference) * (ratio - 1.0)
+  @side() * (rise.round().to_int() else panic("pitches are finite"))
+}
+
+// The offset that the note gets from counting these beats.
+pub fn Choice.offset_after(self, beats: Int, tuning: Tuning, reference: Reference) -> Int {
+  ratio = 1.0 + F64(@side() * beats) / @source_partial(tuning, reference)
+  rise = (F64(octave) * ratio.log2()).round().to_int() else panic("pitches are above zero")
+  @pure_offset(tuning) + rise
 }
 
 // Any interval that's slow enough to count is easier than one that isn't.
-fn Choice.difficulty(self, hertz: [F64]) -> (Int, Int) {
-  speed = @beats(hertz).abs()
-  (max(speed, max_easy_beats), speed + @consonance.handicap)
+fn Choice.difficulty(self, tuning: Tuning, reference: Reference) -> (Int, Int) {
+  speed = @beats(tuning, reference).abs()
+  (max(speed, max_easy_beats), speed + @consonance.handicap * beat)
 }
 
 fn consonance_between(note: PitchClass, other: PitchClass) -> Consonance? {
@@ -72,7 +84,7 @@ fn consonance_between(note: PitchClass, other: PitchClass) -> Consonance? {
   Consonance.all.first_where(consonance => Int(consonance.kind) + 1 == semitones)
 }
 
-fn easiest_choice(done: [Step], hertz: [F64]) -> Choice {
+fn easiest_choice(done: [Step], tuning: Tuning, reference: Reference) -> Choice {
   claim is_set(done, result.source) and not is_set(done, result.note)
 
   var choices = List<Choice>()
@@ -86,38 +98,51 @@ fn easiest_choice(done: [Step], hertz: [F64]) -> Choice {
 
   choices
       .filter(choice => is_set(done, choice.source) and not is_set(done, choice.note))
-      .min_by(choice => choice.difficulty(hertz))
+      .min_by(choice => choice.difficulty(tuning, reference))
     else panic("the circle of fifths reaches every note")
 }
 
 fn is_set(steps: [Step], note: PitchClass) -> Bool { steps.any(step => step.note == note) }
 
+// Each note is set exactly once, from the reference or a note that's already set.
+pub spec fn is_order(steps: [Step], reference: Reference) -> Bool {
+  steps.size == 12
+    and steps.all_distinct(step => Int(step.note))
+    and every note in 0..12 {
+      any step in steps { step.note == note }
+    }
+    and every at, step in steps {
+      match step.against {
+        some(against) => any earlier in 0..at { steps[earlier].note == against.source }
+        none => step.note == class_of(reference.key)
+      }
+    }
+}
+
 // Always takes the easiest step next, so no other order has an easier hardest step.
 pub fn plan(tuning: Tuning, reference: Reference) -> List<Step> {
-  // Each note is set exactly once, from the reference or a note that's already set.
-  claim result.size == 12 and result.all_distinct(step => Int(step.note))
-  claim every note in 0..12 { is_set(result, note) }
-  claim every at, step in result {
-    match step.against {
-      some(comparison) => is_set(result[..at], comparison.source)
-      none => step.note == class_of(reference.key)
-    }
-  }
+  claim is_order(result, reference)
 
-  ideal = List.filled_by(12, note => reference.hertz_of(key_for(note), tuning))
-
-  // Counts are rounded, so each note lands a little off its ideal pitch. Later counts start from
-  // where it lands, so that the errors don't add up, but a pure interval is always left pure.
-  var actual = copy ideal
   var steps: List<Step> = [Step { note: class_of(reference.key), against: none }]
   while steps.size < 12 {
-    choice = easiest_choice(steps, ideal)
-    beats = if choice.is_pure(tuning) { 0 } else { choice.beats(actual) }
-    actual[choice.note] = choice.hertz_after(actual[choice.source], beats)
-    against = Comparison { source: choice.source, kind: choice.consonance.kind, beats }
+    choice = easiest_choice(steps, tuning, reference)
+    beats = choice.beats(tuning, reference)
+    against = Comparison { source: choice.source, consonance: choice.consonance, beats }
     steps.push(Step { note: choice.note, against })
   }
 
   proof pigeonhole_in_range(steps, step => Int(step.note), 0, 12)
   steps
+}
+
+// The tuning that she ends up with by following the steps.
+pub fn followed(steps: [Step], reference: Reference) -> Tuning {
+  var played = equal_temperament
+  for step in steps {
+    against = step.against else continue
+    choice = Choice { note: step.note, source: against.source, consonance: against.consonance }
+    played[step.note] = choice.offset_after(against.beats, played, reference)
+  }
+
+  played
 }

@@ -1,4 +1,5 @@
 // Turns a score and a request into all that the player is told.
+import ./counts
 import ./explanation
 import ./feasibility
 import ./instructions
@@ -43,9 +44,10 @@ pub fn write(piece: Score, wish: Request) -> Report {
     return Report { is_possible: false, sentences: warnings + reasons }
   }
 
+  steps = counts.steps_for(found, limit, tuning, reference)
   sentences = warnings
     + explanation.of_tuning(found, tuning, limit, piece.spelling)
-    + instructions.tuning_order(tuning, reference, piece.spelling)
+    + instructions.tuning_order(steps, reference, piece.spelling)
     + instructions.pitches(tuning, reference, piece.spelling)
   Report { is_possible: true, sentences }
 }

@@ -49,9 +49,9 @@ fn Session.expect_pitches_as_said(self) {
   }
 }
 
-// Whole beats a minute can place an interval only to a tenth of a cent.
+// The program works to a thousandth of a cent, and up to eleven steps lie between two notes.
 fn Session.is_within_limit(self, lower: Int, upper: Int) -> Bool {
-  tuner.width(lower, upper, @strings).abs() < @limit + 0.1
+  tuner.width(lower, upper, @strings).abs() < @limit + 0.01
 }
 
 type PlayedKey = Int where 36 <= it < 72
@@ -84,4 +84,18 @@ test "the steps suit a piece in several voices" (
   session = tune(drawn.written(entries), F64(limit) / 1000.0, reference.fork())
   session.expect_pitches_as_said()
   for (lower, upper), _ in drawn.listen(entries) { expect session.is_within_limit(lower, upper) }
+}
+
+test "whole beats are given up where they would pass the limit" {
+  session = tune("G#5 Bb4 E5 50", 0.0, Fork { key: 57, hertz: 440.0 })
+  expect session.is_within_limit(10, 4) and session.is_within_limit(4, 8)
+  expect session.is_within_limit(10, 8)
+}
+
+test "a note that has no good consonance is still set as described" {
+  text = "G5 F4 2, Bb4 C4 A4 1, B4 F#4 2, Eb4 C#5 B4 1, A5 C#4 F#4 50, E4 C5 2, G5 Eb4 2,"
+    + " E5 G#4 50, C#4 F5 D5 2"
+  session = tune(text, 11.0, Fork { key: 57, hertz: 622.0 })
+  expect session.sentences.any(sentence => sentence.contains("1,399 beats a minute"))
+  session.expect_pitches_as_said()
 }

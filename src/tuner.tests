@@ -21,7 +21,8 @@ pub fn words_after(lead: Str, sentence: Str) -> List<Str> {
 }
 
 pub fn number_after(lead: Str, sentence: Str) -> F64 {
-  words_after(lead, sentence)[0].to_float() else panic("no number after {lead} in {sentence}")
+  digits = words_after(lead, sentence)[0].replace(",", "")
+  digits.to_float() else panic("no number after {lead} in {sentence}")
 }
 
 pub fn key_after(lead: Str, sentence: Str) -> Int {

@@ -1,9 +1,10 @@
 // Rounds the beats of a tuning order to counts that are easy to follow.
 //
-// A rounded count leaves its note a little off, which could take an interval past the limit. So a
-// count keeps its tenths or hundredths where a whole number won't do.
+// A rounded count leaves its note a little off, which could take an interval past the limit, or
+// make a later count too fast. So a count keeps its tenths or hundredths where a whole number won't
+// do.
 import ./intervals { Interval, Limit, Tuning, cent, equal_temperament, is_within, meets_limit }
-import ./order { Choice, Comparison, Reference, Step, beat, followed, is_order }
+import ./order { Comparison, Reference, Step, beat, followed, is_order }
 
 // How far a note may land from the tuning that's described.
 const max_drift = cent / 20
@@ -14,7 +15,7 @@ fn recount(exact: [Step], units: [Int], tuning: Tuning, reference: Reference) ->
   var steps = copy exact, played = equal_temperament
   for at, step in exact {
     against = step.against else continue
-    choice = Choice { note: step.note, source: against.source, consonance: against.consonance }
+    choice = against.choice_for(step.note)
     played[step.note] = tuning[step.note]
     wanted = if against.beats == 0 { 0 } else { choice.beats(played, reference) }
     beats = (wanted + units[at] / 2 * wanted.sign()) / units[at] * units[at]
@@ -25,8 +26,9 @@ fn recount(exact: [Step], units: [Int], tuning: Tuning, reference: Reference) ->
   steps
 }
 
-fn lands_well(
+fn is_faithful(
   steps: [Step],
+  exact: [Step],
   found: [Interval],
   limit: Limit,
   tuning: Tuning,
@@ -35,6 +37,7 @@ fn lands_well(
   played = followed(steps, reference)
   is_within(found, played, limit)
     and every note in 0..12 { (played[note] - tuning[note]).abs() <= max_drift }
+    and every at, step in steps { exact[at].is_fast() or not step.is_fast() }
 }
 
 // Returns the steps for a tuning that's within the limit.
@@ -53,11 +56,14 @@ pub fn steps_for(
     -50 <= followed(result, reference)[note] - tuning[note] <= 50
   }
 
+  // She counts more than six beats a second only if no order avoids it.
+  claim if result.any(step => step.is_fast()) { order.has_no_slow_order(tuning, reference) }
+
   exact = order.plan(tuning, reference)
   if followed(exact, reference) != tuning { panic("hundredths of a beat place every note") }
 
   whole = recount(exact, [beat; 12], tuning, reference)
-  if lands_well(whole, found, limit, tuning, reference) { return whole }
+  if is_faithful(whole, exact, found, limit, tuning, reference) { return whole }
 
   var best = copy exact, units = [1; 12]
   for at in 1..12 {
@@ -65,7 +71,7 @@ pub fn steps_for(
       var coarser = units
       coarser[at] = unit
       candidate = recount(exact, coarser, tuning, reference)
-      if lands_well(candidate, found, limit, tuning, reference) {
+      if is_faithful(candidate, exact, found, limit, tuning, reference) {
         best = candidate
         units = coarser
         break

@@ -45,6 +45,10 @@ pub fn Step.is_fast(self) -> Bool {
 // A note, and the one that it's set against.
 pub data Choice { note: PitchClass, source: PitchClass, consonance: Consonance }
 
+pub fn Comparison.choice_for(self, note: PitchClass) -> Choice {
+  Choice { note, source: @source, consonance: @consonance }
+}
+
 // This is 1 if the note is above its source, and -1 if it's below.
 fn Choice.side(self) -> Int { (key_for(@note) - key_for(@source)).sign() }
 
@@ -79,17 +83,37 @@ fn Choice.difficulty(self, tuning: Tuning, reference: Reference) -> (Int, Int) {
   (max(speed, max_easy_beats), speed + @consonance.handicap * beat)
 }
 
+pub spec fn spans(consonance: Consonance, note: PitchClass, other: PitchClass) -> Bool {
+  Int(consonance.kind) + 1 == (key_for(note) - key_for(other)).abs()
+}
+
 fn consonance_between(note: PitchClass, other: PitchClass) -> Consonance? {
   semitones = (key_for(note) - key_for(other)).abs()
   Consonance.all.first_where(consonance => Int(consonance.kind) + 1 == semitones)
 }
 
-fn easiest_choice(done: [Step], tuning: Tuning, reference: Reference) -> Choice {
-  claim is_set(done, result.source) and not is_set(done, result.note)
+fn all_choices() -> List<Choice> {
+  claim every choice in result { spans(choice.consonance, choice.note, choice.source) }
+  claim every choice: Choice {
+    if spans(choice.consonance, choice.note, choice.source) { result.has(choice) }
+  }
 
   var choices = List<Choice>()
   for note in 0..12 {
+    invariant every choice: Choice {
+      if choice.note < note and spans(choice.consonance, choice.note, choice.source) {
+        choices.has(choice)
+      }
+    }
+
     for source in 0..12 {
+      invariant every choice: Choice {
+        if (choice.note < note or choice.note == note and choice.source < source)
+            and spans(choice.consonance, choice.note, choice.source) {
+          choices.has(choice)
+        }
+      }
+
       if consonance_between(note, source) is some(consonance) {
         choices.push(Choice { note, source, consonance })
       }
@@ -97,9 +121,40 @@ fn easiest_choice(done: [Step], tuning: Tuning, reference: Reference) -> Choice 
   }
 
   choices
-      .filter(choice => is_set(done, choice.source) and not is_set(done, choice.note))
-      .min_by(choice => choice.difficulty(tuning, reference))
+}
+
+spec fn can_follow(done: [Step], choice: Choice) -> Bool {
+  spans(choice.consonance, choice.note, choice.source)
+    and any step in done { step.note == choice.source }
+    and every step in done { step.note != choice.note }
+}
+
+// The interval beats more than six times a second in this tuning.
+spec fn is_too_fast(choice: Choice, tuning: Tuning, reference: Reference) -> Bool {
+  not (-36_000 <= choice.beats(tuning, reference) <= 36_000)
+}
+
+fn easiest_choice(done: [Step], tuning: Tuning, reference: Reference) -> Choice {
+  claim can_follow(done, result)
+  claim every other: Choice {
+    if can_follow(done, other) and is_too_fast(result, tuning, reference) {
+      is_too_fast(other, tuning, reference)
+    }
+  }
+
+  open =
+    all_choices().filter(choice => is_set(done, choice.source) and not is_set(done, choice.note))
+  prove every other: Choice {
+    if can_follow(done, other) { open.has(other) }
+  }
+
+  easiest = open.min_by(choice => choice.difficulty(tuning, reference))
     else panic("the circle of fifths reaches every note")
+  prove every other in open {
+    easiest.difficulty(tuning, reference).0 <= other.difficulty(tuning, reference).0
+  }
+
+  easiest
 }
 
 fn is_set(steps: [Step], note: PitchClass) -> Bool { steps.any(step => step.note == note) }
@@ -113,19 +168,40 @@ pub spec fn is_order(steps: [Step], reference: Reference) -> Bool {
     }
     and every at, step in steps {
       match step.against {
-        some(against) => any earlier in 0..at { steps[earlier].note == against.source }
+        some(against) => spans(against.consonance, step.note, against.source)
+          and any earlier in 0..at { steps[earlier].note == against.source }
         none => step.note == class_of(reference.key)
       }
     }
 }
 
+spec fn crosses_fast_interval(steps: [Step], tuning: Tuning, reference: Reference) -> Bool {
+  any step in steps {
+    step.against is some(against) and is_too_fast(against.choice_for(step.note), tuning, reference)
+  }
+}
+
+pub spec fn has_no_slow_order(tuning: Tuning, reference: Reference) -> Bool {
+  every steps: List<Step> {
+    if is_order(steps, reference) { crosses_fast_interval(steps, tuning, reference) }
+  }
+}
+
 // Always takes the easiest step next, so no other order has an easier hardest step.
 pub fn plan(tuning: Tuning, reference: Reference) -> List<Step> {
   claim is_order(result, reference)
+  claim if result.any(step => step.is_fast()) { has_no_slow_order(tuning, reference) }
 
   var steps: List<Step> = [Step { note: class_of(reference.key), against: none }]
   while steps.size < 12 {
+    invariant steps.size > 0 and steps[0].note == class_of(reference.key)
+    invariant if steps.any(step => step.is_fast()) { has_no_slow_order(tuning, reference) }
+
     choice = easiest_choice(steps, tuning, reference)
+    prove if is_too_fast(choice, tuning, reference) { has_no_slow_order(tuning, reference) } by {
+      no_slow_way_out(steps, choice.note, tuning, reference)
+    }
+
     beats = choice.beats(tuning, reference)
     against = Comparison { source: choice.source, consonance: choice.consonance, beats }
     steps.push(Step { note: choice.note, against })
@@ -135,12 +211,44 @@ pub fn plan(tuning: Tuning, reference: Reference) -> List<Step> {
   steps
 }
 
+proof fn no_slow_way_out(done: [Step], note: PitchClass, tuning: Tuning, reference: Reference) {
+  require any step in done { step.note == class_of(reference.key) }
+  require every step in done { step.note != note }
+  require every choice: Choice {
+    if can_follow(done, choice) { is_too_fast(choice, tuning, reference) }
+  }
+
+  claim has_no_slow_order(tuning, reference)
+
+  prove every other: List<Step> {
+    if is_order(other, reference) { crosses_fast_interval(other, tuning, reference) }
+  } by {
+    must_leave(done, other, 12, tuning, reference)
+    prove any step in other { step.note == note }
+  }
+}
+
+// If every way out of the notes that are done is fast, an order that leaves them has a fast step.
+proof fn must_leave(done: [Step], other: [Step], count: Int, tuning: Tuning, reference: Reference) {
+  require is_order(other, reference), 0 <= count <= 12
+  require any step in done { step.note == class_of(reference.key) }
+  require every choice: Choice {
+    if can_follow(done, choice) { is_too_fast(choice, tuning, reference) }
+  }
+
+  claim crosses_fast_interval(other, tuning, reference) or every at in 0..count {
+    any step in done { step.note == other[at].note }
+  }
+
+  if count > 0 { must_leave(done, other, count - 1, tuning, reference) }
+}
+
 // The tuning that she ends up with by following the steps.
 pub fn followed(steps: [Step], reference: Reference) -> Tuning {
   var played = equal_temperament
   for step in steps {
     against = step.against else continue
-    choice = Choice { note: step.note, source: against.source, consonance: against.consonance }
+    choice = against.choice_for(step.note)
     played[step.note] = choice.offset_after(against.beats, played, reference)
   }
 

@@ -31,13 +31,14 @@ pub fn key_after(lead: Str, sentence: Str) -> Int {
   note + 12 * (rest[0].to_int() else panic("no octave"))
 }
 
+// Each has its semitones, and the partials of its lower and upper notes that meet.
 const partials = [
-  ("fifth", 3.0, 2.0),
-  ("fourth", 4.0, 3.0),
-  ("major third", 5.0, 4.0),
-  ("minor third", 6.0, 5.0),
-  ("major sixth", 5.0, 3.0),
-  ("minor sixth", 8.0, 5.0),
+  ("fifth", 7, 3.0, 2.0),
+  ("fourth", 5, 4.0, 3.0),
+  ("major third", 4, 5.0, 4.0),
+  ("minor third", 3, 6.0, 5.0),
+  ("major sixth", 9, 5.0, 3.0),
+  ("minor sixth", 8, 8.0, 5.0),
 ]
 
 fn follow_step(step: Str, fork: F64, strings: Strings) -> F64 {
@@ -50,7 +51,7 @@ fn follow_step(step: Str, fork: F64, strings: Strings) -> F64 {
 
   source_key = key_after(if is_above { "above" } else { "below" }, step)
   source = strings.get(source_key) else panic("the source isn't tuned yet")
-  (_, high, low) = partials.first_where(row => step.contains(row.0)) else panic("no interval")
+  (_, _, high, low) = partials.first_where(row => step.contains(row.0)) else panic("no interval")
   beats = if step.contains("no beats") { 0.0 } else { number_after("you count", step) / 60.0 }
   shift = if step.contains("raise") { beats } else { -beats }
   if is_above { (source * high + shift) / low } else { (source * low + shift) / high }
@@ -94,4 +95,23 @@ pub fn width(lower: Int, upper: Int, strings: Strings) -> F64 {
   size = cents(hertz[1] / hertz[0]).floor_mod(1200.0)
   (narrowest, widest) = pure_sizes(lower, upper)
   size - size.clamp(narrowest, widest)
+}
+
+// Whether all twelve notes can be reached without counting more than so many beats a minute.
+pub fn has_order_within(max_beats: F64, strings: Strings) -> Bool {
+  var reached = Set.of([41])
+  for _ in 0..11 {
+    for low in 41..53 {
+      for (_, semitones, low_partial, high_partial) in partials {
+        high = low + semitones
+        high_hertz = strings.get(high) else continue
+        beats = 60.0 * (high_partial * high_hertz - low_partial * strings[low]).abs()
+        if beats <= max_beats and (reached.has(low) or reached.has(high)) {
+          reached.extend([low, high])
+        }
+      }
+    }
+  }
+
+  reached.size == 12
 }

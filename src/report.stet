@@ -3,7 +3,8 @@ import ./counts
 import ./explanation
 import ./feasibility
 import ./instructions
-import ./intervals { Tuning, meets_limit }
+import ./intervals { Interval, Tuning, meets_limit }
+import ./order { Step }
 import ./pitch
 import ./request { Request }
 import ./score { Score, Voice }
@@ -27,11 +28,35 @@ fn uneven_voice_warnings(voices: [Voice]) -> List<Sentence> {
   warnings
 }
 
+spec fn suits(tuning: Tuning, steps: [Step], found: [Interval], wish: Request) -> Bool {
+  played = order.followed(steps, wish.reference)
+  order.is_order(steps, wish.reference)
+    and meets_limit(found, tuning, wish.limit)
+    and meets_limit(found, played, wish.limit)
+    and every note in 0..12 { -50 <= played[note] - tuning[note] <= 50 }
+    and (order.has_no_slow_order(tuning, wish.reference) or not steps.any(step => step.is_fast()))
+}
+
 pub fn write(piece: Score, wish: Request) -> Report {
   // She's only told that it's impossible when no tuning would do.
   claim if not result.is_possible {
     every tuning: Tuning {
       not meets_limit(weights.weigh(piece.sounds), tuning, wish.limit)
+    }
+  }
+
+  // Otherwise the explanation, the steps and the pitches are all of one tuning, which suits her.
+  claim if result.is_possible {
+    found = weights.weigh(piece.sounds)
+    any tuning: Tuning {
+      any steps: List<Step> {
+        suits(tuning, steps, found, wish)
+          and result.sentences
+            == uneven_voice_warnings(piece.voices)
+              + explanation.of_tuning(found, tuning, wish.limit, piece.spelling)
+              + instructions.tuning_order(steps, wish.reference, piece.spelling)
+              + instructions.pitches(tuning, wish.reference, piece.spelling)
+      }
     }
   }
 

@@ -12,9 +12,13 @@ fn name(interval: Interval, spelling: Spelling) -> Text {
   "{interval.kind().title} from {lower} up to {spelling.class_name(interval.upper)}"
 }
 
+// Rounding mustn't make a size that's within the limit sound as if it were past it.
+fn rounded(size: Int, limit: Limit) -> Int {
+  if size <= limit { min(round_to_tenth(size), limit) } else { round_to_tenth(size) }
+}
+
 fn quality(interval: Interval, tuning: Tuning, limit: Limit) -> Text {
-  // Rounding mustn't make an interval that's within the limit sound as if it were past it.
-  harshness = min(round_to_tenth(interval.harshness(tuning)), limit)
+  harshness = rounded(interval.harshness(tuning), limit)
   if harshness == 0 { return "pure" }
   "{in_cents(harshness)} {if interval.is_wide(tuning) { "wide" } else { "narrow" }}"
 }
@@ -27,9 +31,9 @@ fn share(interval: Interval, found: [Interval]) -> Text {
 }
 
 // The root mean square, weighted by time.
-fn typical_harshness(found: [Interval], tuning: Tuning) -> Text {
+fn typical_harshness(found: [Interval], tuning: Tuning, limit: Limit) -> Text {
   size = (F64(weighted_squares(found, tuning)) / total_time(found)).sqrt()
-  in_cents(round_to_tenth(size.to_int() else panic("the total time is above zero")))
+  in_cents(rounded(size.to_int() else panic("the total time is above zero"), limit))
 }
 
 // `found` has the score's intervals, longest first.
@@ -57,8 +61,8 @@ pub fn of_tuning(
     )
   }
 
-  typical = typical_harshness(found, tuning)
-  equal = typical_harshness(found, intervals.equal_temperament)
+  typical = typical_harshness(found, tuning, limit)
+  equal = typical_harshness(found, intervals.equal_temperament, limit)
   sentences.push("A typical interval is {typical} from pure, against {equal} in equal temperament.")
   sentences.push("The intervals that sound longest have the most weight.")
   for interval in found.first_items(described_intervals) {

@@ -40,3 +40,4 @@ expect explain("C4 E4 G#4 1", 13_686).contains("which is 13.686 cents")
 expect explain("C4 E4 1000, C4 G4 1", 0).contains("has under 1 percent of the weight, and is pure.")
 expect explain("C4 E4 G4 1", 0).contains("They are all pure.")
 expect explain("C4 1, E4 1", 0).ends_with("so this is equal temperament.")
+expect explain("C4 E4 G#4 1", 13_686).contains("A typical interval is 13.686 cents from pure,")

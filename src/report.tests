@@ -1,5 +1,5 @@
 // These tests judge a report by following its steps, as the harpsichordist would.
-import ./drawn { Entry, written_key }
+import ./drawn { Entry, Heard, written_key }
 import ./tuner { Strings, key_after, number_after }
 
 data Fork { key: Int, hertz: F64 }
@@ -54,6 +54,74 @@ fn Session.is_within_limit(self, lower: Int, upper: Int) -> Bool {
   tuner.width(lower, upper, @strings).abs() < @limit + 0.01
 }
 
+fn Session.sentence(self, start: Str) -> Text {
+  @sentences.first_where(sentence => sentence.starts_with(start)) else panic("nothing says {start}")
+}
+
+// Each of two notes lands within a twentieth of a cent, and sizes are said to the nearest tenth.
+const size_tolerance = 0.15
+
+// Returns the width that the sentence gives.
+fn Session.expect_width_as_said(self, sentence: Str, heard: Heard) -> F64 {
+  (lower, upper) = tuner.interval_in(sentence)
+  said = tuner.width_in(sentence)
+  expect heard.has((lower, upper)) and said.abs() <= @limit
+  expect (tuner.width(lower, upper, @strings) - said).abs() < size_tolerance
+  said
+}
+
+fn Session.expect_harshest_as_said(self, heard: Heard) {
+  var harshest = 0.0
+  if not @sentences.has("They are all pure.") {
+    harshest = @expect_width_as_said(@sentence("The harshest"), heard).abs()
+    expect harshest > 0.0
+  }
+
+  for (lower, upper), _ in heard {
+    expect tuner.width(lower, upper, @strings).abs() < harshest + size_tolerance
+  }
+}
+
+fn typical_width(heard: Heard, strings: Strings) -> F64 {
+  squares =
+    heard.map(((lower, upper), time) => F64(time) * tuner.width(lower, upper, strings).powi(2))
+  (squares.sum() / F64(heard.values().sum())).sqrt()
+}
+
+fn Session.expect_typical_as_said(self, heard: Heard) {
+  sentence = @sentence("A typical interval")
+  typical = number_after(" is ", sentence)
+  expect typical <= @limit and (typical - typical_width(heard, @strings)).abs() < size_tolerance
+  equal = typical_width(heard, tuner.equal_strings())
+  expect (number_after("against", sentence) - equal).abs() < 0.052
+}
+
+fn Session.expect_longest_as_said(self, heard: Heard) {
+  longest = @sentences.filter(sentence => sentence.contains("percent of the weight"))
+  intervals = longest.map(sentence => tuner.interval_in(sentence))
+  expect Set.of(intervals).size == intervals.size
+  expect intervals.map(interval => heard[interval])
+    == heard.values().sorted().reversed().first_items(5)
+  for at, sentence in longest {
+    _ = @expect_width_as_said(sentence, heard)
+    percent = 100.0 * F64(heard[intervals[at]]) / F64(heard.values().sum())
+    expect sentence.contains("under 1 percent") == (percent < 1.0)
+    if percent >= 1.0 {
+      expect (number_after(" has ", sentence) - percent).abs() <= 0.5
+    }
+  }
+}
+
+fn Session.expect_explanation_as_said(self, heard: Heard) {
+  has_intervals = not @sentences.any(sentence => sentence.starts_with("No notes sound together"))
+  expect has_intervals == (heard.size > 0)
+  if not has_intervals { return }
+  expect number_after("your limit of", @sentence("This tuning keeps")) == @limit
+  @expect_harshest_as_said(heard)
+  @expect_typical_as_said(heard)
+  @expect_longest_as_said(heard)
+}
+
 type PlayedKey = Int where 36 <= it < 72
 type SmallCents = Int where 0 <= it <= 30
 
@@ -75,7 +143,7 @@ test "following the steps sets every note as described, and keeps the piece with
 // In thousandths of a cent.
 type FineLimit = Int where 0 <= it <= 30_000
 
-test "the steps suit a piece in several voices" (
+test "the steps suit a piece in several voices, as the explanation says" (
   entries: List<Entry>,
   limit: FineLimit,
   reference: DrawnFork,
@@ -83,7 +151,9 @@ test "the steps suit a piece in several voices" (
   set_time_limit(120s)
   session = tune(drawn.written(entries), F64(limit) / 1000.0, reference.fork())
   session.expect_pitches_as_said()
-  for (lower, upper), _ in drawn.listen(entries) { expect session.is_within_limit(lower, upper) }
+  heard = drawn.listen(entries)
+  for (lower, upper), _ in heard { expect session.is_within_limit(lower, upper) }
+  session.expect_explanation_as_said(heard)
 }
 
 test "whole beats are given up where they would pass the limit" {

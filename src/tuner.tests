@@ -115,3 +115,32 @@ pub fn has_order_within(max_beats: F64, strings: Strings) -> Bool {
 
   reached.size == 12
 }
+
+const interval_titles = [
+  "minor second", "major second", "minor third", "major third", "fourth", "tritone", "fifth",
+  "minor sixth", "major sixth", "minor seventh", "major seventh",
+]
+
+// Returns the two notes of a name such as "the fifth from D up to A", which has to fit them.
+pub fn interval_in(sentence: Str) -> (Int, Int) {
+  lower_words = words_after(" from ", sentence)
+  upper_words = words_after(" up to ", sentence)
+  (lower, upper) = (read_note(lower_words).0, read_note(upper_words).0)
+  title = interval_titles[(upper - lower).floor_mod(12) - 1]
+  if not sentence.contains("he {title} from") { panic("{sentence} should name a {title}") }
+  (lower, upper)
+}
+
+// Reads an ending such as "is 2 cents narrow" as a width.
+pub fn width_in(sentence: Str) -> F64 {
+  match words_after("", sentence).last_items(3) {
+    [_, "is", "pure"] => 0.0
+    [size, _, "wide"] => size.to_float() else panic("no size")
+    [size, _, "narrow"] => -(size.to_float() else panic("no size"))
+    else => panic("no width in {sentence}")
+  }
+}
+
+pub fn equal_strings() -> Strings {
+  Map.of(List.filled_by(12, at => at), at => (41 + at, (F64(at) / 12.0).exp2()))
+}

@@ -4,7 +4,7 @@ import ./solver
 fn explain(text: Str, limit: Limit) -> Text {
   found = intervals_in(text)
   tuning = solver.solve(found, limit, 9) catch conflict {
-    worst = feasibility.worst_conflict(found, conflict)
+    worst = feasibility.worst_conflict(found, limit, conflict)
     return of_conflict(worst, limit, Spelling.new()).join("\n")
   }
 

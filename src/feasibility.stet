@@ -33,7 +33,8 @@ fn is_chain(links: [Link], intervals: [Interval]) -> Bool {
     and every at in 1..links.size { links[at - 1].end() == links[at].start() }
 }
 
-fn Conflict.rules_out(self, intervals: [Interval], limit: Limit) -> Bool {
+// The circle is made of these intervals, and its gap is too large for them to share.
+pub fn Conflict.rules_out(self, intervals: [Interval], limit: Limit) -> Bool {
   is_chain(@circle, intervals)
     and @circle[@circle.size - 1].end() == @circle[0].start()
     and @gap() > limit * @circle.size
@@ -65,19 +66,25 @@ pub fn any_tuning(intervals: [Interval], limit: Limit) -> Tuning {
     every tuning: Tuning { not meets_limit(intervals, tuning, limit) }
   }
 
+  claim if fails conflict { conflict.rules_out(intervals, limit) }
+
   found = shortest_paths(intervals, limit) catch conflict {
     if not conflict.rules_out(intervals, limit) { panic("a negative cycle is a conflict") }
-    prove every tuning: Tuning { not meets_limit(intervals, tuning, limit) } by {
-      if meets_limit(intervals, tuning, limit) {
-        rises_add_up(conflict.circle, intervals, tuning, limit)
-      }
-    }
-
+    proof no_tuning_past(conflict, intervals, limit)
     fail conflict
   }
 
   if not is_within(intervals, found, limit) { panic("shortest paths meet every bound") }
   found
+}
+
+proof fn no_tuning_past(conflict: Conflict, intervals: [Interval], limit: Limit) {
+  require conflict.rules_out(intervals, limit)
+  claim every tuning: Tuning { not meets_limit(intervals, tuning, limit) } by {
+    if meets_limit(intervals, tuning, limit) {
+      rises_add_up(conflict.circle, intervals, tuning, limit)
+    }
+  }
 }
 
 // Within the limit, a chain's last note rises above its first by no more than its links allow.
@@ -95,12 +102,29 @@ proof fn rises_add_up(chain: [Link], intervals: [Interval], tuning: Tuning, limi
 pub fn Conflict.smallest_limit(self) -> Limit { @gap().ceil_div(@circle.size) }
 
 // Raises the limit until no conflict is left. The last one sets the smallest limit for the score.
-pub fn worst_conflict(intervals: [Interval], take first: Conflict) -> Conflict {
+pub fn worst_conflict(intervals: [Interval], limit: Limit, take first: Conflict) -> Conflict {
+  proved require first.rules_out(intervals, limit)
+  claim result.rules_out(intervals, limit)
+
+  // The limit that's suggested can be met, and no smaller one can.
+  claim any tuning: Tuning { meets_limit(intervals, tuning, result.smallest_limit()) }
+  claim every smaller in 0..result.smallest_limit() {
+    every tuning: Tuning { not meets_limit(intervals, tuning, smaller) }
+  }
+
   var worst = first
   loop {
+    invariant worst.rules_out(intervals, limit)
+
     _ = any_tuning(intervals, worst.smallest_limit()) catch conflict {
       worst = conflict
       continue
+    }
+
+    prove every smaller in 0..worst.smallest_limit() {
+      every tuning: Tuning { not meets_limit(intervals, tuning, smaller) }
+    } by {
+      no_tuning_past(worst, intervals, smaller)
     }
 
     return worst

@@ -2,7 +2,7 @@ import ./samples { Dyad, SmallLimit, intervals_in, intervals_of }
 
 fn smallest_limit(intervals: [Interval]) -> Limit {
   _ = any_tuning(intervals, 0) catch conflict {
-    return worst_conflict(intervals, conflict).smallest_limit()
+    return worst_conflict(intervals, 0, conflict).smallest_limit()
   }
 
   0

@@ -1,9 +1,9 @@
 // Turns a score and a request into all that the player is told.
 import ./counts
 import ./explanation
-import ./feasibility
+import ./feasibility { Conflict }
 import ./instructions
-import ./intervals { Interval, Tuning, meets_limit }
+import ./intervals { Interval, Limit, Tuning, meets_limit }
 import ./order { Step }
 import ./pitch
 import ./request { Request }
@@ -37,11 +37,30 @@ spec fn suits(tuning: Tuning, steps: [Step], found: [Interval], wish: Request) -
     and (order.has_no_slow_order(tuning, wish.reference) or not steps.any(step => step.is_fast()))
 }
 
+spec fn is_the_obstacle(worst: Conflict, found: [Interval], limit: Limit) -> Bool {
+  worst.rules_out(found, limit)
+    and any tuning: Tuning { meets_limit(found, tuning, worst.smallest_limit()) }
+    and every smaller in 0..worst.smallest_limit() {
+      every tuning: Tuning { not meets_limit(found, tuning, smaller) }
+    }
+}
+
 pub fn write(piece: Score, wish: Request) -> Report {
   // She's only told that it's impossible when no tuning would do.
   claim if not result.is_possible {
     every tuning: Tuning {
       not meets_limit(weights.weigh(piece.sounds), tuning, wish.limit)
+    }
+  }
+
+  // Then she's told of a circle in her piece that's the cause, and of the smallest limit that
+  // works.
+  claim if not result.is_possible {
+    any worst: Conflict {
+      is_the_obstacle(worst, weights.weigh(piece.sounds), wish.limit)
+        and result.sentences
+          == uneven_voice_warnings(piece.voices)
+            + explanation.of_conflict(worst, wish.limit, piece.spelling)
     }
   }
 
@@ -64,7 +83,7 @@ pub fn write(piece: Score, wish: Request) -> Report {
   warnings = uneven_voice_warnings(piece.voices)
   found = weights.weigh(piece.sounds)
   tuning = solver.solve(found, limit, pitch.class_of(reference.key)) catch conflict {
-    worst = feasibility.worst_conflict(found, conflict)
+    worst = feasibility.worst_conflict(found, limit, conflict)
     reasons = explanation.of_conflict(worst, limit, piece.spelling)
     return Report { is_possible: false, sentences: warnings + reasons }
   }

@@ -169,3 +169,54 @@ test "a note that has no good consonance is still set as described" {
   expect session.sentences.any(sentence => sentence.contains("1,399 beats a minute"))
   session.expect_pitches_as_said()
 }
+
+// Walks the circle from one note of its first interval. Returns the least that it can miss by with
+// every interval pure, or none if it doesn't lead back to that note.
+fn gap_from(start: Int, circle: [(Int, Int)]) -> F64? {
+  var note = start, lowest = 0.0, highest = 0.0
+  for (lower, upper) in circle {
+    if note != lower and note != upper { return none }
+    next = lower + upper - note
+    (narrowest, widest) = tuner.pure_sizes(note, next)
+    equal = 100.0 * F64((next - note).floor_mod(12))
+    lowest += narrowest - equal
+    highest += widest - equal
+    note = next
+  }
+
+  if note == start { max(lowest, -highest) } else { none }
+}
+
+// No score is impossible within 16 cents.
+type TightLimit = Int where 0 <= it <= 16_000
+
+test "an impossible request names a circle in the piece, and the smallest limit" (
+  entries: List<Entry>,
+  thousandths: TightLimit,
+) {
+  set_time_limit(120s)
+  text = drawn.written(entries)
+  limit = F64(thousandths) / 1000.0
+  fork = Fork { key: 57, hertz: 415.0 }
+  answer = ask(text, limit, fork)
+  said = answer.sentences.join(" ")
+  expect said.contains("This request is impossible.") == not answer.is_possible
+  if answer.is_possible { return }
+  expect number_after("your limit of", said) == limit and not said.contains("Step")
+
+  circle = answer.sentences
+    .filter(sentence => sentence.contains(" up to "))
+    .map(sentence => tuner.interval_in(sentence))
+  heard = drawn.listen(entries)
+  expect circle.all(interval => heard.has(interval))
+  expect number_after("a circle of", said) == F64(circle.size)
+  gap = gap_from(circle[0].0, circle) else gap_from(circle[0].1, circle) else panic("it's open")
+  expect (number_after("miss by", said) - gap).abs() < 0.06
+
+  // Each interval has to take its share of the gap, so the limit that's suggested is the least.
+  share = gap / F64(circle.size)
+  suggested = number_after("Try a limit of", said)
+  expect limit < share + 0.001 and share - 0.001 < suggested < share + 0.101
+  expect ask(text, suggested, fork).is_possible
+  expect not ask(text, (suggested - 0.1).round_to(1), fork).is_possible
+}

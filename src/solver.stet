@@ -81,6 +81,8 @@ pub fn solve(intervals: [Interval], limit: Limit, reference: PitchClass) -> Tuni
     every tuning: Tuning { not meets_limit(intervals, tuning, limit) }
   }
 
+  claim if fails conflict { conflict.rules_out(intervals, limit) }
+
   start = feasibility.any_tuning(intervals, limit)
   var best = relative_to(reference, start), step = first_step
   while step > 0 {

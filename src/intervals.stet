@@ -72,11 +72,35 @@ pub fn is_within(intervals: [Interval], tuning: Tuning, limit: Limit) -> Bool {
   intervals.all(interval => interval.harshness(tuning) <= limit)
 }
 
+pub spec fn Interval.size(self, tuning: Tuning) -> Int {
+  @semitones() * semitone + tuning[@upper] - tuning[@lower]
+}
+
+pub spec fn Interval.distance_from_pure(self, tuning: Tuning) -> Int {
+  distance_outside(@size(tuning), @kind().narrowest, @kind().widest)
+}
+
+pub spec fn distance_outside(size: Int, narrowest: Int, widest: Int) -> Int {
+  if size < narrowest { narrowest - size } else if size > widest { size - widest } else { 0 }
+}
+
+pub spec fn squared(number: Int) -> Int { number * number }
+
+// How badly a tuning suits the piece.
+pub spec fn strain(intervals: [Interval], tuning: Tuning) -> Int {
+  intervals.sum(interval => interval.time * squared(interval.distance_from_pure(tuning)))
+}
+
 // The sum of squares that the tuning is chosen to minimize.
 pub fn weighted_squares(intervals: [Interval], tuning: Tuning) -> i128 {
+  claim result == strain(intervals, tuning)
+
   var total: i128 = 0
-  for interval in intervals {
+  for at, interval in intervals {
+    invariant total == strain(intervals[..at], tuning)
+
     harshness = interval.harshness(tuning)
+    prove harshness == interval.distance_from_pure(tuning)
     total += i128(interval.time) * i128(harshness * harshness)
   }
 

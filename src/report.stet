@@ -32,6 +32,7 @@ spec fn suits(tuning: Tuning, steps: [Step], found: [Interval], wish: Request) -
   played = order.followed(steps, wish.reference)
   order.is_order(steps, wish.reference)
     and meets_limit(found, tuning, wish.limit)
+    and solver.is_best(found, wish.limit, pitch.class_of(wish.reference.key), tuning)
     and meets_limit(found, played, wish.limit)
     and every note in 0..12 { -50 <= played[note] - tuning[note] <= 50 }
     and (order.has_no_slow_order(tuning, wish.reference) or not steps.any(step => step.is_fast()))

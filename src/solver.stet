@@ -4,15 +4,44 @@
 // such a problem (L-natural convex, in Murota's "Discrete Convex Analysis"), a tuning is the best
 // of all if no group of notes can improve it by moving one unit up or down together. So the search
 // moves groups, by large steps and then by smaller ones, and needs no floats or tolerances.
+part optimality
+
 import ./feasibility
-import ./intervals { Interval, Limit, Tuning, is_within, meets_limit, weighted_squares }
+import ./intervals {
+  Interval, Limit, Tuning, distance_outside, is_within, meets_limit, squared, strain,
+  weighted_squares,
+}
 import ./pitch { PitchClass }
 
 // About 8 cents. This only affects how soon the search ends.
 const first_step = 8192
 
+// How far a tuning is from equal temperament.
+spec fn departure(tuning: Tuning) -> Int { tuning.sum(offset => offset * offset) }
+
+spec fn is_no_worse(intervals: [Interval], one: Tuning, other: Tuning) -> Bool {
+  strain(intervals, one) < strain(intervals, other)
+    or (strain(intervals, one) == strain(intervals, other) and departure(one) <= departure(other))
+}
+
+// No tuning within the limit suits the piece better, or as well and nearer to equal temperament.
+pub spec fn is_best(
+  intervals: [Interval],
+  limit: Limit,
+  reference: PitchClass,
+  tuning: Tuning,
+) -> Bool {
+  every other: Tuning {
+    if other[reference] == 0 and meets_limit(intervals, other, limit) {
+      is_no_worse(intervals, tuning, other)
+    }
+  }
+}
+
 // Where the score leaves a choice, the second part keeps the notes near equal temperament.
 fn cost(intervals: [Interval], tuning: Tuning) -> (i128, Int) {
+  claim result.0 == strain(intervals, tuning) and result.1 == departure(tuning)
+
   (weighted_squares(intervals, tuning), tuning.sum(offset => offset * offset))
 }
 
@@ -53,18 +82,41 @@ fn improved(
 ) -> Tuning {
   claim if meets_limit(intervals, start, limit) { meets_limit(intervals, result, limit) }
   claim result[reference] == start[reference]
+  claim if result == start {
+    every group in 1..=all_notes {
+      is_in(group, reference)
+        or is_no_help(intervals, limit, start, group, step)
+          and is_no_help(intervals, limit, start, group, -step)
+    }
+  }
 
   var best = start, best_cost = cost(intervals, start)
   for group in 1..=all_notes {
+    invariant best_cost.0 == strain(intervals, best) and best_cost.1 == departure(best)
+    invariant best == start or not is_no_worse(intervals, start, best)
+    invariant if best == start {
+      every tried in 1..group {
+        is_in(tried, reference)
+          or is_no_help(intervals, limit, start, tried, step)
+            and is_no_help(intervals, limit, start, tried, -step)
+      }
+    }
+
     if is_in(group, reference) { continue }
     for signed_step in [step, -step] {
       candidate = moved(best, group, signed_step)
+      proof only_one_move(intervals, limit, best, candidate, group, signed_step)
       if not is_within(intervals, candidate, limit) { continue }
       candidate_cost = cost(intervals, candidate)
       if candidate_cost < best_cost {
         best = candidate
         best_cost = candidate_cost
       }
+    }
+
+    prove if best == start {
+      is_no_help(intervals, limit, start, group, step)
+        and is_no_help(intervals, limit, start, group, -step)
     }
   }
 
@@ -77,6 +129,7 @@ pub fn solve(intervals: [Interval], limit: Limit, reference: PitchClass) -> Tuni
     meets_limit(intervals, result, limit) and result[reference] == 0
   }
 
+  claim if succeeds { is_best(intervals, limit, reference, result) }
   claim if fails {
     every tuning: Tuning { not meets_limit(intervals, tuning, limit) }
   }
@@ -88,11 +141,13 @@ pub fn solve(intervals: [Interval], limit: Limit, reference: PitchClass) -> Tuni
   while step > 0 {
     // The search starts within the limit, and never leaves it.
     invariant meets_limit(intervals, best, limit) and best[reference] == 0
+    invariant step > 0 or is_settled(intervals, limit, reference, best)
 
     next = improved(intervals, limit, reference, best, step)
     if next == best { step /= 2 }
     best = next
   }
 
+  proof settled_is_best(intervals, limit, reference, best)
   best
 }

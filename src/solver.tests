@@ -92,3 +92,32 @@ test "agrees with a second solver to a hundredth of a cent" (
     expect (F64(found[at].harshness(tuning)) - expected).abs() < 10.0
   }
 }
+
+// The notes that intervals join to this one, directly or through others.
+fn joined_to(note: Int, found: [Interval]) -> Set<Int> {
+  var joined = Set.of([note])
+  for _ in 0..11 {
+    for interval in found {
+      if joined.has(interval.lower) or joined.has(interval.upper) {
+        joined.extend([interval.lower, interval.upper])
+      }
+    }
+  }
+
+  joined
+}
+
+test "notes that nothing ties to the reference are centered on equal temperament" (
+  dyads: [Dyad; 6],
+  cents: SmallLimit,
+  reference: PitchClass,
+) {
+  set_time_limit(120s)
+  found = intervals_of(dyads)
+  tuning = solve(found, cents * 1000, reference) catch _ { return }
+  for note in 0..12 {
+    joined = joined_to(note, found).keys()
+    if joined.has(reference) { continue }
+    expect 2 * joined.sum(other => tuning[other]).abs() <= joined.size
+  }
+}

@@ -9,6 +9,12 @@ import ./request { RequestError }
 import ./score { ScoreError }
 import ./speech { Sentence }
 
+// Every line that she hears is a speakable sentence, and there's no other way to reach her.
+claim before Console.print(line) { speech.is_speakable(line) }
+claim before io.print_error(line) { speech.is_speakable(line) }
+claim never uses Stdout except [Console.print, cli.read]  // cli.read is told not to print its help.
+claim never uses Log except [io.print_error]
+
 const exit_impossible = 1
 const exit_bad_input = 2
 

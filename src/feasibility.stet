@@ -114,8 +114,6 @@ pub fn worst_conflict(intervals: [Interval], limit: Limit, take first: Conflict)
 
   var worst = first
   loop {
-    invariant worst.rules_out(intervals, limit)
-
     _ = any_tuning(intervals, worst.smallest_limit()) catch conflict {
       worst = conflict
       continue

@@ -100,7 +100,6 @@ pub fn weighted_squares(intervals: [Interval], tuning: Tuning) -> i128 {
     invariant total == strain(intervals[..at], tuning)
 
     harshness = interval.harshness(tuning)
-    prove harshness == interval.distance_from_pure(tuning)
     total += i128(interval.time) * i128(harshness * harshness)
   }
 

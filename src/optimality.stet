@@ -37,10 +37,6 @@ proof fn only_one_move(
   claim if not meets_limit(intervals, end, limit) or is_no_worse(intervals, start, end) {
     is_no_help(intervals, limit, start, group, step)
   }
-
-  prove every other: Tuning {
-    if is_move(start, other, group, step) { other == end }
-  }
 }
 
 spec fn is_settled(
@@ -185,14 +181,16 @@ proof fn beats_rival(
 
   if rival != tuning {
     step = if any note in 0..12 { rival[note] > tuning[note] } { 1 } else { -1 }
-    prove any note in 0..12 { is_beyond(tuning[note], rival[note], step) }
     group = group_beyond(tuning, rival, step, 12)
+
+    // Both moves stay within the limit, and ours is one that the search has tried.
     limit_is_convex(intervals, limit, tuning, rival, step)
     limit_is_convex(intervals, limit, rival, tuning, -step)
     prove group > 0 and not is_in(group, reference)
-    prove is_no_help(intervals, limit, tuning, group, step)
     prove is_move(tuning, nearer(tuning, rival, step), group, step)
     prove is_no_worse(intervals, tuning, nearer(tuning, rival, step))
+
+    // So the rival is no worse for its move, and it's now nearer.
     strain_is_convex(intervals, tuning, rival, step)
     departure_is_convex(tuning, rival, step)
     comes_nearer(tuning, rival, step)

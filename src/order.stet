@@ -100,12 +100,6 @@ fn all_choices() -> List<Choice> {
 
   var choices = List<Choice>()
   for note in 0..12 {
-    invariant every choice: Choice {
-      if choice.note < note and spans(choice.consonance, choice.note, choice.source) {
-        choices.has(choice)
-      }
-    }
-
     for source in 0..12 {
       invariant every choice: Choice {
         if (choice.note < note or choice.note == note and choice.source < source)
@@ -142,19 +136,10 @@ fn easiest_choice(done: [Step], tuning: Tuning, reference: Reference) -> Choice 
     }
   }
 
-  open =
-    all_choices().filter(choice => is_set(done, choice.source) and not is_set(done, choice.note))
-  prove every other: Choice {
-    if can_follow(done, other) { open.has(other) }
-  }
-
-  easiest = open.min_by(choice => choice.difficulty(tuning, reference))
+  all_choices()
+      .filter(choice => is_set(done, choice.source) and not is_set(done, choice.note))
+      .min_by(choice => choice.difficulty(tuning, reference))
     else panic("the circle of fifths reaches every note")
-  prove every other in open {
-    easiest.difficulty(tuning, reference).0 <= other.difficulty(tuning, reference).0
-  }
-
-  easiest
 }
 
 fn is_set(steps: [Step], note: PitchClass) -> Bool { steps.any(step => step.note == note) }

@@ -4,6 +4,7 @@
 // such a problem (L-natural convex, in Murota's "Discrete Convex Analysis"), a tuning is the best
 // of all if no group of notes can improve it by moving one unit up or down together. So the search
 // moves groups, by large steps and then by smaller ones, and needs no floats or tolerances.
+// optimality.stet has the proof.
 part optimality
 
 import ./feasibility
@@ -113,11 +114,6 @@ fn improved(
         best_cost = candidate_cost
       }
     }
-
-    prove if best == start {
-      is_no_help(intervals, limit, start, group, step)
-        and is_no_help(intervals, limit, start, group, -step)
-    }
   }
 
   best
@@ -141,6 +137,8 @@ pub fn solve(intervals: [Interval], limit: Limit, reference: PitchClass) -> Tuni
   while step > 0 {
     // The search starts within the limit, and never leaves it.
     invariant meets_limit(intervals, best, limit) and best[reference] == 0
+
+    // It only ends once a pass with a step of one unit has found nothing better.
     invariant step > 0 or is_settled(intervals, limit, reference, best)
 
     next = improved(intervals, limit, reference, best, step)

@@ -156,6 +156,20 @@ test "the steps suit a piece in several voices, as the explanation says" (
   session.expect_explanation_as_said(heard)
 }
 
+const sarabande: Str = embed "../examples/sarabande.txt"
+
+// A quick run draws only a few small scores, so this gives it a real one.
+test "the sarabande is tuned as the explanation says, at any pitch" {
+  set_time_limit(120s)
+  session = tune(sarabande, each(0.0, 22.0), Fork { key: 57, hertz: each(312.0, 622.0) })
+  found = weights.weigh(score.parse(sarabande).sounds)
+  session.expect_pitches_as_said()
+  expect found.all(interval => session.is_within_limit(interval.lower, interval.upper))
+  session.expect_explanation_as_said(
+    Map.of(found, interval => ((Int(interval.lower), Int(interval.upper)), interval.time))
+  )
+}
+
 test "whole beats are given up where they would pass the limit" {
   session = tune("G#5 Bb4 E5 50", 0.0, Fork { key: 57, hertz: 440.0 })
   expect session.is_within_limit(10, 4) and session.is_within_limit(4, 8)

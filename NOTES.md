@@ -9,6 +9,9 @@
   span. They're weighed and limited like every other interval.
 - **Does spelling change an interval?** Here it doesn't. G sharp up to E flat is judged as a fifth,
   since that's how it sounds on a keyboard.
+- **Is a count with decimals better than passing the limit by a hair?** Whole beats a minute can
+  pass it by up to a tenth of a cent, which nobody could hear. The spec allows no excess, so here
+  such a count keeps its decimals. That's rare at the default limit, and common at a tight one.
 
 ## Rules that must always hold
 1. I set each of the twelve notes exactly once, from my reference or a note that I've already tuned.
@@ -16,7 +19,8 @@
 3. I'm only told that it's impossible when no tuning would do.
 4. No other tuning within my limit suits the piece better, weighing each interval by how long it
    sounds.
-5. If I count the beats that I'm told to, I get the tuning that was described.
+5. If I count the beats that I'm told to, I get the tuning that was described, to a twentieth of a
+   cent for each note, and it's still within my limit.
 6. Everything that I'm told can be spoken. Nothing depends on visual layout.
 
 ## Other rules
@@ -32,6 +36,8 @@
   break strings.
 - A black key is named as the score most often spells it, and a white key by its own letter.
 - Steps use fifths, fourths, thirds and sixths, and prefer slow beats, fifths and fourths. A step
-  beats more than six times a second only if every order has such a step.
+  beats more than six times a second only if every order has such a step. A count also keeps its
+  decimals where rounding would make a later one that fast.
 - The explanation calls an interval pure if it's within a twentieth of a cent. Its "typical"
-  interval is the root mean square, weighted by time.
+  interval is the root mean square, weighted by time. A size that's within the limit is never
+  rounded past it.

@@ -55,18 +55,35 @@ with none past your limit. NOTES.md has the finer rules.
 
 ## What's proved, checked and tested
 
-Proved, for every run that finishes:
+Proved, for every run that finishes, of the intervals that were found in the score. Pitches and pure
+sizes are in thousandths of a cent.
 - The order has twelve steps, and sets each note exactly once, from the reference or an earlier note.
-- No interval that was found in the score is past your limit in the chosen tuning. The search's
-  starting point is checked on every run, and it's proved to stay within the limit from there.
-- A request is called impossible only if no tuning, in thousandths of a cent, meets it. The
-  conflict is checked on every run, and one that passes is proved to rule out every tuning.
+- No interval is past your limit in the chosen tuning. The search's starting point is checked on
+  every run, and it's proved to stay within the limit from there.
+- No other tuning within your limit, with the same reference, suits the piece better. Of those that
+  suit it as well, none is nearer to equal temperament, by the sum of squares.
+- A request is called impossible only if no tuning meets it, and the circle that you're given is the
+  cause. The circle is checked on every run, and one that passes is proved to rule out every tuning.
+  Before it's rounded up to a tenth of a cent, the suggested limit is the smallest that can be met.
+- You count more than six beats a second only if every order for the chosen tuning has an interval
+  that fast.
+- The explanation, the steps and the twelve pitches are all worded from that one tuning.
 
-Checked on every run:
-- Each line, even of help or an error, has only words, numbers, commas, periods and single spaces.
+Checked on every run, with a proof that no run can skip the check:
+- Following the counts keeps every interval that was found within your limit, and puts each note
+  within a twentieth of a cent of the chosen tuning.
+- Each line that `tune` prints, even of help or an error, has only words, numbers, commas, periods
+  and single spaces.
 
 Only tested:
-- Reading the score, finding and weighing its intervals, and the table of pure sizes.
-- That the tuning is the best within the limit, against a second solver that uses another method.
-- That the suggested limit is the smallest, and that a run always finishes.
-- The beats, and putting the order into words. A test follows the printed steps as a tuner would.
+- Reading the score and the options, finding and weighing the intervals, and the table of pure
+  sizes. Drawn scores with several voices are compared with a model that listens to them.
+- The arithmetic of beats, which the check on the counts and the proof about fast steps rely on. A
+  test follows the printed steps as a tuner would, from any reference that's accepted. The program
+  rounds each note to a thousandth of a cent and the test doesn't, so it allows a hundredth of a
+  cent past the limit.
+- The wording, and the numbers that are worked out for it: the pitches in hertz, the harshest and
+  the typical interval, wide or narrow, the shares, and the circle's gap. Tests compare them with
+  the drawn score and with the tuning that the printed steps give. An interval's size is said to
+  the nearest tenth, so it can differ from what you set by up to 0.15 cents.
+- The exit codes, and that a run always finishes.

@@ -39,6 +39,9 @@ pub data Comparison { source: PitchClass, consonance: Consonance, beats: Int }
 pub data Step { note: PitchClass, against: Comparison? }
 
 pub fn Step.is_fast(self) -> Bool {
+  // The claims about fast steps rely on this, so it has the rule's own number.
+  claim result == (@against is some(counted) and not (-36_000 <= counted.beats <= 36_000))
+
   @against is some(against) and against.beats.abs() > max_easy_beats
 }
 

@@ -34,6 +34,15 @@ test "a voice that ends early is mentioned first" with scenarios {
   })
 }
 
+test "a score that's cut short after a voice's name gets a warning" with scenarios {
+  with_tool(() => {
+    right_hand = sarabande.cut_text("D3 3").0
+    expect right_hand.ends_with("voice left\n")
+    expect run_command("-", input: right_hand).stdout
+      .starts_with("Check your durations, since the voice that begins on line 12 ends before")
+  })
+}
+
 fn refusal(message: Str) -> CommandResult { CommandResult { exit_code: 2, stderr: "{message}\n" } }
 
 fn usage_refusal(message: Str) -> CommandResult {

@@ -234,3 +234,28 @@ test "an impossible request names a circle in the piece, and the smallest limit"
   expect ask(text, suggested, fork).is_possible
   expect not ask(text, (suggested - 0.1).round_to(1), fork).is_possible
 }
+
+type VoiceNumber = Int where 0 <= it < 4
+type Length = Int where 1 <= it <= 3
+
+test "every voice that's named and ends early gets a warning" (
+  passages: List<(VoiceNumber, List<Length>)>,
+) {
+  var lines = List<Text>(), first_lines = Map<Int, Int>(), ends = Map<Int, Int>()
+  for (voice, lengths) in passages {
+    lines.push("voice v{voice}")
+    _ = first_lines.get_or_insert(voice, lines.size)
+    ends.get_or_insert(voice, 0) += lengths.sum()
+    for length in lengths { lines.push("C4 {length}") }
+  }
+
+  longest = ends.values().max() else 0
+  warnings = uneven_voice_warnings(score.parse(lines.join("\n")).voices)
+  short_voices = ends.keys().filter(voice => ends[voice] < longest)
+  expect warnings.size == short_voices.size
+  for at, warning in warnings {
+    expect number_after("begins on line", warning) == F64(first_lines[short_voices[at]])
+    other = number_after("the one on line", warning)
+    expect ends.any((voice, end) => end == longest and F64(first_lines[voice]) == other)
+  }
+}

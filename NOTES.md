@@ -30,7 +30,8 @@
 - Notes that only follow one another make no interval, and the limit doesn't apply to them.
 - Where the score leaves a choice, notes stay as near to equal temperament as they can. A score with
   no intervals gets equal temperament, and one with no notes is refused.
-- A voice that ends before the longest gets a warning, and is silent from there on.
+- A voice that ends before the longest gets a warning, even if it has no notes at all, and is silent
+  from there on. The warning gives the line that first names it, or else that of its first note.
 - Durations that can't be added exactly in 56 bits are refused, and never rounded.
 - A pitch more than half an octave from its note's modern pitch is refused, as a slip that could
   break strings.

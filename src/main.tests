@@ -29,7 +29,7 @@ test "an impossible request exits with 1, and gets no steps" with scenarios {
 test "a voice that ends early is mentioned first" with scenarios {
   with_tool(() => {
     expect run_command("-", input: "C4 1\nvoice bass\nC3 2").stdout.starts_with(
-      "Check your durations, since the voice that begins on line 1 ends before the one on line 3.\n"
+      "Check your durations, since the voice that begins on line 1 ends before the one on line 2.\n"
     )
   })
 }

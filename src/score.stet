@@ -38,7 +38,7 @@ type Entry { line: Int, voice: Size, keys: List<KeyNumber>, length: Fraction }
 
 type Reader {
   line: Int = 0,
-  voice_name: Text = "",
+  voice: Size = 0,
   voice_indexes: Map<Text, Size> = Map(),
   voices: List<Voice> = [],
   entries: List<Entry> = [],
@@ -47,10 +47,15 @@ type Reader {
 
 fn Reader.error(self, take mistake: Mistake) -> ScoreError { ScoreError { line: @line, mistake } }
 
+// Goes on with the voice of this name, or begins it on this line.
+fn Reader.enter_voice(edit self, name: Str) {
+  @voice = @voice_indexes.get_or_insert(name, @voices.size)
+  if @voice == @voices.size { @voices.push(Voice { first_line: @line }) }
+}
+
 fn Reader.add_entry(edit self, take keys: List<KeyNumber>, length: Fraction) {
-  voice: Size = @voice_indexes.get_or_insert(@voice_name, @voices.size)
-  if voice == @voices.size { @voices.push(Voice { first_line: @line }) }
-  @entries.push(Entry { line: @line, voice, keys, length })
+  if @voices.is_empty() { @enter_voice("") }  // Notes before any name are a voice of their own.
+  @entries.push(Entry { line: @line, voice: @voice, keys, length })
 }
 
 // Reads the part of a line between commas. It has to end with a duration, or a note whose duration
@@ -89,7 +94,7 @@ fn Reader.read_line(edit self, line: Str) {
   @line += 1
   text = without_comment(line).lower_ascii()
   match text.words().list() {
-    ["voice", name] => @voice_name = name
+    ["voice", name] => @enter_voice(name)
     ["voice", ..] => fail @error(:bad_voice_line)
     else => for entries in text.split(',') { @read_entries(entries) }
   }

@@ -10,7 +10,7 @@ test "notes, chords and rests follow one another" {
 test "voices start together, and one that's named again goes on from where it stopped" {
   text = "voice right\nE4 1\nvoice left\nC4 3\nVoice Right\nG4 1\n"
   expect times(text) == "52:0-1 48:0-3 55:1-2"
-  expect parse(text).voices == [Voice { first_line: 2, end: 2 }, Voice { first_line: 4, end: 3 }]
+  expect parse(text).voices == [Voice { first_line: 1, end: 2 }, Voice { first_line: 3, end: 3 }]
 }
 
 test "triplets add up exactly" {

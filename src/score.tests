@@ -13,6 +13,21 @@ test "voices start together, and one that's named again goes on from where it st
   expect parse(text).voices == [Voice { first_line: 1, end: 2 }, Voice { first_line: 3, end: 3 }]
 }
 
+test "a voice's name is the same in any capitals, and however its accents were typed" {
+  (first, again) = each(
+    ("Écho", "écho"),
+    ("ténor", "TÉNOR"),
+    ("ténor", "te\u{301}nor"),
+    ("Baß", "BASS"),
+    ("Бас", "бас"),
+  )
+  expect times("voice {first}\nC4 1\nvoice {again}\nE4 1") == "48:0-1 52:1-2"
+}
+
+test "names that differ by an accent are two voices" {
+  expect times("voice écho\nC4 1\nvoice echo\nE4 1") == "48:0-1 52:0-1"
+}
+
 test "triplets add up exactly" {
   expect times("C4 1/3 C4 1/3 C4 1/3\nvoice b\nE4 0.5 E4 1/2")
     == "48:0-2 48:2-4 48:4-6 52:0-3 52:3-6"

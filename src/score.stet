@@ -1,4 +1,5 @@
 // Reads a score, and works out when each note sounds. README.md describes the format.
+import unicode
 import ./duration { Fraction, Positive }
 import ./pitch { KeyNumber, Spelling }
 import ./speech { Sentence }
@@ -94,7 +95,7 @@ fn Reader.read_line(edit self, line: Str) {
   @line += 1
   text = without_comment(line).lower_ascii()
   match text.words().list() {
-    ["voice", name] => @enter_voice(name)
+    ["voice", name] => @enter_voice(unicode.name_key(name))
     ["voice", ..] => fail @error(:bad_voice_line)
     else => for entries in text.split(',') { @read_entries(entries) }
   }

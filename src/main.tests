@@ -1,5 +1,5 @@
 // These tests run the real main on a simulated machine.
-import server/scenarios { CommandResult, run_command }
+import server/scenarios { CommandResult, run_command, write_file }
 
 const sarabande: Str = embed "../examples/sarabande.txt"
 
@@ -56,6 +56,19 @@ test "a bad score is refused in sentences" with scenarios {
     expect run_command("-", input: "C4 1\nD4")
       == refusal("On line 2 of the score, a note or a rest has no duration after it.")
     expect run_command("-", input: "F# 1").stderr.ends_with("It is spelled F, hash.\n")
+  })
+}
+
+test "a voice's name in an older encoding is refused" with scenarios {
+  with_tool(() => {
+    // These are the Chinese for right hand and left hand, in GBK.
+    right: List<u8> = [0xd3, 0xd2, 0xca, 0xd6]
+    left: List<u8> = [0xd7, 0xf3, 0xca, 0xd6]
+    write_file("hands", concat(["voice ", right, "\nE4 1\nvoice ", left, "\nC4 1\n"]))
+    expect run_command("hands") == refusal(
+      "On line 1 of the score, the name of the voice cannot be read."
+        + " Use plain English letters, or save the score as UTF 8."
+    )
   })
 }
 

@@ -72,6 +72,22 @@ test "a voice's name in an older encoding is refused" with scenarios {
   })
 }
 
+test "a byte that isn't UTF-8 is harmless in a comment, and refused anywhere else" with scenarios {
+  text = "voice up\nE4 1, r 1/2 # top\nvoice low\nC#4 1.5"
+  at = each(0..=text.size)
+  is_in_comment = text[..at].contains(" #") and text[at..].contains("\nvoice low")
+  with_tool(() => {
+    write_file("damaged", concat([text[..at], [0xe9], text[at..]]))
+    answer = run_command("damaged")
+    if is_in_comment {
+      expect answer == run_command("-", input: text)
+    } else {
+      expect answer.exit_code == 2 and answer.stdout == ""
+      expect answer.stderr.starts_with("On line {text[..at].count("\n") + 1} of the score,")
+    }
+  })
+}
+
 test "a bad command line is refused in sentences" with scenarios {
   with_tool(() => {
     expect run_command("") == usage_refusal("Give the name of a score file.")

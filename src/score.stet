@@ -16,6 +16,7 @@ pub type Mistake =
   | missing_notes
   | rest_in_chord
   | bad_voice_line
+  | unreadable_name
   | too_many_ticks
 
 pub data ScoreError { line: Int, mistake: Mistake }
@@ -28,6 +29,8 @@ pub fn ScoreError.message(self) -> Sentence {
     :missing_notes => "a duration has no note or rest before it"
     :rest_in_chord => "a rest and a note share one duration"
     :bad_voice_line => "the word voice needs a name of one word after it, and nothing more"
+    :unreadable_name => "the name of the voice cannot be read."
+      + " Use plain English letters, or save the score as UTF 8"
     :too_many_ticks => "the durations become too long or too finely divided to add up exactly"
   }
 
@@ -91,10 +94,14 @@ fn without_comment(line: Str) -> Str {
   line
 }
 
+// What a byte that isn't UTF-8 is read as. With it, two different names could seem the same.
+const unreadable = "\u{fffd}"
+
 fn Reader.read_line(edit self, line: Str) {
   @line += 1
   text = without_comment(line).lower_ascii()
   match text.words().list() {
+    ["voice", name] if name.contains(unreadable) => fail @error(:unreadable_name)
     ["voice", name] => @enter_voice(unicode.name_key(name))
     ["voice", ..] => fail @error(:bad_voice_line)
     else => for entries in text.split(',') { @read_entries(entries) }

@@ -28,6 +28,15 @@ test "names that differ by an accent are two voices" {
   expect times("voice écho\nC4 1\nvoice echo\nE4 1") == "48:0-1 52:0-1"
 }
 
+test "a comma ends a voice's name" {
+  expect times("voice right,\nC4 1,\nvoice right\nE4 1") == "48:0-1 52:1-2"
+  expect mistake_in("voice bass,C3,1") == :bad_voice_line
+}
+
+test "a comment can follow a comma directly" {
+  expect times("C4 1,# bar 1\nE4 1") == "48:0-1 52:1-2"
+}
+
 test "triplets add up exactly" {
   expect times("C4 1/3 C4 1/3 C4 1/3\nvoice b\nE4 0.5 E4 1/2")
     == "48:0-2 48:2-4 48:4-6 52:0-3 52:3-6"

@@ -57,25 +57,29 @@ fn Note.written(self) -> Text {
   "{names[natural % 12]}{@accidental.sign}{natural / 12}"
 }
 
-table Ending | written: Str {
-  comma      | ", "
-  bare_comma | ","
-  line       | "\n"
-  crlf       | "\r\n"
-  comment    | " # not played, F#4 1\n"
+table Ending    | written: Str {
+  comma         | ", "
+  bare_comma    | ","
+  line          | "\n"
+  crlf          | "\r\n"
+  comment       | " # not played, F#4 1\n"
+  comma_comment | ",#not played\n"
 }
 
 type Voice = unnamed | right | left | pedal
 type Chord = List<Note> where it.size <= 5
 
 // An entry with no notes is a rest.
-pub data Entry { voice: Voice, notes: Chord, length: Length, ending: Ending }
+pub data Entry { voice: Voice, notes: Chord, length: Length, ending: Ending, after_name: Ending }
 
 // The unnamed voice comes first, since there's no way back to it. The others take turns.
 pub fn written(entries: [Entry]) -> Text {
   var text = "", voice = Voice.unnamed
   for entry in entries.sorted_by(entry => entry.voice != :unnamed) {
-    if entry.voice != voice { text.add("\nvoice {entry.voice.name}\n") }
+    if entry.voice != voice {
+      text.add("\nvoice {entry.voice.name}{entry.after_name.written}\n")
+    }
+
     voice = entry.voice
     notes = entry.notes.map(note => note.written()).join(" ")
     text.add("{if notes == "" { "rest" } else { notes }} {entry.length.written()}")

@@ -85,10 +85,12 @@ fn Reader.read_entries(edit self, text: Str) {
   if is_rest or not keys.is_empty() { fail @error(:missing_duration) }
 }
 
+const between_words = ascii_set_where(byte => byte.is_space() or byte == ',')
+
 // A hash begins a comment only at the start of a word, since inside one it's a sharp.
 fn without_comment(line: Str) -> Str {
   for at, byte in line.bytes {
-    if byte == '#' and (at == 0 or line[at - 1].is_space()) { return line[..at] }
+    if byte == '#' and (at == 0 or between_words.has(line[at - 1])) { return line[..at] }
   }
 
   line
@@ -100,7 +102,7 @@ const unreadable = "\u{fffd}"
 fn Reader.read_line(edit self, line: Str) {
   @line += 1
   text = without_comment(line).lower_ascii()
-  match text.words().list() {
+  match text.split_in(between_words).filter(word => word != "") {
     ["voice", name] if name.contains(unreadable) => fail @error(:unreadable_name)
     ["voice", name] => @enter_voice(unicode.name_key(name))
     ["voice", ..] => fail @error(:bad_voice_line)

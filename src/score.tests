@@ -47,6 +47,10 @@ test "comments, blank lines and a byte order mark are skipped, with any line end
   expect times(text.replace("\n", each("\n", "\r\n", "\r"))) == "49:0-1 50:1-2"
 }
 
+test "a comment ends at a word processor's line break" {
+  expect times("# bar 1\u{2028}C4 E4 1\nD4 1") == "48:0-1 52:0-1 50:1-2"
+}
+
 fn mistake_in(line: Str) -> Mistake? {
   _ = parse(line) catch error { return error.mistake }
   none

@@ -51,6 +51,13 @@ test "a comment ends at a word processor's line break" {
   expect times("# bar 1\u{2028}C4 E4 1\nD4 1") == "48:0-1 52:0-1 50:1-2"
 }
 
+test "every kind of line break ends a comment, a voice's line and an entry, and counts once" {
+  line_break = each("\n", "\r\n", "\r", "\u{b}", "\u{85}", "\u{2028}", "\u{2029}")
+  text = "# Duet\nvoice a # top\nE4 1 # bar 1\n\nG4 1\nvoice b\nC4 2\n".replace("\n", line_break)
+  expect times(text) == "52:0-1 55:1-2 48:0-2"
+  expect parse("{text}D4{line_break}1") fails ScoreError { line: 8, mistake: :missing_duration }
+}
+
 fn mistake_in(line: Str) -> Mistake? {
   _ = parse(line) catch error { return error.mistake }
   none

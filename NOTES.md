@@ -33,7 +33,7 @@
 - A voice that ends before the longest gets a warning, even if it has no notes at all, and is silent
   from there on. The warning gives the line that first names it, or else that of its first note.
 - A score is read as UTF-8. Any other byte is harmless in a comment, and is refused anywhere else,
-  even in a voice's name.
+  even in a voice's name. Any of Unicode's line breaks ends a line, but a form feed is a space.
 - Durations that can't be added exactly in 56 bits are refused, and never rounded.
 - A pitch more than half an octave from its note's modern pitch is refused, as a slip that could
   break strings.

@@ -127,11 +127,17 @@ fn end_time(start: Size, length: Fraction, unit: Positive) -> Size? {
   Size.of(try start.checked_add(ticks))
 }
 
+// Editors show each of these as a new line, so a comment mustn't run on past one.
+const line_breaks = ["\r\n", "\r", "\u{b}", "\u{85}", "\u{2028}", "\u{2029}"]
+
+fn with_line_feeds(take text: Text) -> Text {
+  for line_break in line_breaks { text = text.replace(line_break, "\n") }
+  text
+}
+
 pub fn parse(text: Str) -> Score {
   var reader = Reader {}
-  for line in text.trim_prefix("\u{feff}").replace("\r\n", "\n").replace("\r", "\n").lines() {
-    reader.read_line(line)
-  }
+  for line in with_line_feeds(text.trim_prefix("\u{feff}")).lines() { reader.read_line(line) }
 
   unit = ticks_per_unit(reader.entries)
   var sounds = List<Sound>()

@@ -28,7 +28,7 @@ one or two decimals.
 
 If your limit is impossible, you hear which intervals conflict, and the smallest limit that works,
 to a tenth of a cent. The exit code is 0 for a tuning, 1 for an impossible request, and 2 for a
-mistake in the score or the command.
+mistake in the score or the command. It's 101 if the output can't be written.
 
 ## Writing a score
 
@@ -66,14 +66,16 @@ sizes are in thousandths of a cent.
   cause. The circle is checked on every run, and one that passes is proved to rule out every tuning.
   Before it's rounded up to a tenth of a cent, the suggested limit is the smallest that can be met.
 - You count more than six beats a second only if every order for the chosen tuning has an interval
-  that fast.
+  that fast. That covers orders by fifths, fourths, thirds and sixths from F3 up to E4, and doesn't
+  limit how fast such a step is.
 - The explanation, the steps and the twelve pitches are all worded from that one tuning.
 
 Checked on every run, with a proof that no run can skip the check:
 - Following the counts keeps every interval that was found within your limit, and puts each note
   within a twentieth of a cent of the chosen tuning.
 - Each line that `tune` prints, even of help or an error, has only words, numbers, commas, periods
-  and single spaces.
+  and single spaces. That leaves out Stet's own message after a crash, or when the output can't be
+  written.
 
 Only tested:
 - Reading the score and the options, finding and weighing the intervals, and the table of pure

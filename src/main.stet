@@ -9,7 +9,7 @@ import ./request { RequestError }
 import ./score { ScoreError }
 import ./speech { Sentence }
 
-// Every line that she hears is a speakable sentence, and there's no other way to reach her.
+// Every line that this code prints is a speakable sentence, and it has no other way to reach her.
 claim before Console.print(line) { speech.is_speakable(line) }
 claim before io.print_error(line) { speech.is_speakable(line) }
 claim never uses Stdout except [Console.print, cli.read]  // cli.read is told not to print its help.

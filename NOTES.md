@@ -1,6 +1,19 @@
 # Notes
 
 ## Open questions about the spec
+- **How far may a note move from equal temperament?** Here there's no bound, and no warning. A
+  score with few intervals can move a note by more than a semitone, which spoils the melody and
+  could break a string. `F4 G#4 1, G#4 B4 1, B4 D5 1, D4 Bb4 1, Bb4 C#5 1, C#4 E4 1, E4 C5 1,
+  C4 Eb4 1, Eb4 F#4 1, F#4 A4 1` even puts G sharp below G. A bound of, say, 40 cents would prevent
+  that, but would loosen rules 3 and 4 below.
+- **What if a step is too fast to count?** Here it's given anyway, with a hint to count in fours.
+  The score above needs 19 beats a second, and about one short tonal score in ten needs more than
+  six. Such a step could be set an octave lower, or the tuning could give up some purity.
+- **Is half an octave too much room for the pitch?** `--pitch 523.3` for a C fork is accepted as A4
+  if `--reference` is forgotten, which is four semitones above 415. She only hears "Your reference
+  is A 4". A narrower range would catch that, and refuse a few historical pitches.
+- **Should she hear how many voices were found?** A misspelled name begins a new voice at the start
+  of the piece. Here that's only noticed if the voices then end at different times.
 - **What is harshness?** The spec doesn't say. Here it's an interval's distance from pure, in cents,
   with one limit for every kind of interval. Many ears forgive a third more than a fifth, so a
   player may want a second limit for fifths.
@@ -32,6 +45,8 @@
   no intervals gets equal temperament, and one with no notes is refused.
 - A voice that ends before the longest gets a warning, even if it has no notes at all, and is silent
   from there on. The warning gives the line that first names it, or else that of its first note.
+- Voices' names that differ by an accent are different voices. Capitals are matched by Unicode's
+  usual rules, so Turkish İ and ı don't match i and I.
 - A score is read as UTF-8. Any other byte is harmless in a comment, and is refused anywhere else,
   even in a voice's name. Any of Unicode's line breaks ends a line, but a form feed is a space.
 - Durations that can't be added exactly in 56 bits are refused, and never rounded.

@@ -1,5 +1,7 @@
 // These tests run the real main on a simulated machine.
 import server/scenarios { CommandResult, run_command, write_file }
+import ./answers
+import ./samples
 
 const sarabande: Str = embed "../examples/sarabande.txt"
 
@@ -23,6 +25,13 @@ test "an impossible request exits with 1, and gets no steps" with scenarios {
     expect answer.exit_code == 1 and answer.stdout.starts_with("This request is impossible.\n")
     expect answer.stdout.contains("A flat") and not answer.stdout.contains("Step")
     expect run_command("- --limit 13.7", input: "C4 E4 Ab4 1").exit_code == 0
+  })
+}
+
+test "a chain of thirds is tempered, so that no note is more than 40 cents away" with scenarios {
+  with_tool(() => {
+    expect run_command("-", input: samples.chain_of_thirds)
+      == CommandResult { stdout: "{answers.chain_of_thirds}\n" }
   })
 }
 

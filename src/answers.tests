@@ -1,0 +1,41 @@
+// Whole answers that the owner has given as right, word for word.
+
+pub const chain_of_thirds = """
+  This tuning keeps every interval in the piece within your limit of 22 cents from pure.
+  The harshest is the minor third from C up to E flat, which is 11.3 cents narrow.
+  A typical interval is 11.3 cents from pure, against 15.3 cents in equal temperament.
+  The intervals that sound longest have the most weight.
+  The minor third from C up to E flat has 10 percent of the weight, and is 11.3 cents narrow.
+  The minor third from C sharp up to E has 10 percent of the weight, and is 11.3 cents narrow.
+  The minor sixth from D up to B flat has 10 percent of the weight, and is 11.3 cents narrow.
+  The minor third from E flat up to F sharp has 10 percent of the weight, and is 11.3 cents narrow.
+  The minor sixth from E up to C has 10 percent of the weight, and is 11.3 cents narrow.
+  Your reference is A 4 at 415 hertz.
+  There are 12 steps, all from F 3 up to E 4, where middle C is C 4.
+  Step 1. Tune A 3 exactly 1 octave below your reference, with no beats.
+  Step 2. Tune C sharp 4 a pure major third above A 3, then lower C sharp 4 until you count 227 beats a minute, about 3.8 a second.
+  Step 3. Tune F sharp 3 a pure fifth below C sharp 4, then raise F sharp 3 until you count 316 beats a minute, about 5.3 a second.
+  Step 4. Tune B flat 3 a pure major third above F sharp 3, then lower B flat 3 until you count 189 beats a minute, about 3.2 a second.
+  Step 5. Tune E flat 4 a pure major sixth above F sharp 3, then raise E flat 4 until you count 341 beats a minute, about 5.7 a second.
+  Step 6. Tune F 3 a pure minor sixth below C sharp 4, then lower F 3 until you count 282 beats a minute, about 4.7 a second.
+  Step 7. Tune G sharp 3 a pure minor third above F 3, then lower G sharp 3 until you count 375 beats a minute, about 6.3 a second. That is fast, so count in fours, about 94 groups a minute.
+  Step 8. Tune E 4 a pure minor sixth above G sharp 3, then raise E 4 until you count 336 beats a minute, about 5.6 a second.
+  Step 9. Tune G 3 a pure major sixth below E 4, then lower G 3 until you count 1 beat a minute, which is almost pure.
+  Step 10. Tune C 4 a pure fourth above G 3, then lower C 4 until you count 286 beats a minute, about 4.8 a second.
+  Step 11. Tune D 4 a pure major third above B flat 3, then raise D 4 until you count 423 beats a minute, about 7.1 a second. That is fast, so count in fours, about 106 groups a minute.
+  Step 12. Tune B 3 a pure minor third above G sharp 3, then lower B 3 until you count 447 beats a minute, about 7.5 a second. That is fast, so count in fours, about 112 groups a minute.
+  All twelve notes are set. Copy them to the rest of the keyboard in pure octaves.
+  Here are the twelve pitches, compared with equal temperament.
+  F 3 is 160.93 hertz, which is 40 cents lower.
+  F sharp 3 is 174.04 hertz, which is 4.4 cents lower.
+  G 3 is 184.86 hertz, which is the same.
+  G sharp 3 is 191.87 hertz, which is 35.6 cents lower.
+  A 3 is 207.5 hertz, which is the same.
+  B flat 3 is 216.76 hertz, which is 24.4 cents lower.
+  B 3 is 228.75 hertz, which is 31.2 cents lower.
+  C 4 is 244.89 hertz, which is 13.2 cents lower.
+  C sharp 4 is 258.43 hertz, which is 20 cents lower.
+  D 4 is 272.72 hertz, which is 26.8 cents lower.
+  E flat 4 is 291.96 hertz, which is 8.8 cents lower.
+  E 4 is 308.11 hertz, which is 15.6 cents lower.
+  """

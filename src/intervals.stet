@@ -72,6 +72,21 @@ pub fn is_within(intervals: [Interval], tuning: Tuning, limit: Limit) -> Bool {
   intervals.all(interval => interval.harshness(tuning) <= limit)
 }
 
+// No note is more than 40 cents from equal temperament.
+pub spec fn is_near_equal(tuning: Tuning) -> Bool {
+  every note in 0..12 { -40_000 <= tuning[note] <= 40_000 }
+}
+
+// The tuning keeps her reference, her limit and the 40 cents.
+pub spec fn is_allowed(
+  intervals: [Interval],
+  tuning: Tuning,
+  limit: Limit,
+  reference: PitchClass,
+) -> Bool {
+  tuning[reference] == 0 and meets_limit(intervals, tuning, limit) and is_near_equal(tuning)
+}
+
 pub spec fn Interval.size(self, tuning: Tuning) -> Int {
   @semitones() * semitone + tuning[@upper] - tuning[@lower]
 }

@@ -3,7 +3,7 @@ import ./counts
 import ./explanation
 import ./feasibility { Conflict }
 import ./instructions
-import ./intervals { Interval, Limit, Tuning, meets_limit }
+import ./intervals { Interval, Limit, Tuning, is_allowed, meets_limit }
 import ./order { Step }
 import ./pitch
 import ./request { Request }
@@ -31,7 +31,7 @@ fn uneven_voice_warnings(voices: [Voice]) -> List<Sentence> {
 spec fn suits(tuning: Tuning, steps: [Step], found: [Interval], wish: Request) -> Bool {
   played = order.followed(steps, wish.reference)
   order.is_order(steps, wish.reference)
-    and meets_limit(found, tuning, wish.limit)
+    and is_allowed(found, tuning, wish.limit, pitch.class_of(wish.reference.key))
     and solver.is_best(found, wish.limit, pitch.class_of(wish.reference.key), tuning)
     and meets_limit(found, played, wish.limit)
     and every note in 0..12 { -50 <= played[note] - tuning[note] <= 50 }

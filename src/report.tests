@@ -1,5 +1,6 @@
 // These tests judge a report by following its steps, as the harpsichordist would.
 import ./drawn { Entry, Heard, written_key }
+import ./samples { Chain }
 import ./tuner { Strings, key_after, number_after }
 
 data Fork { key: Int, hertz: F64 }
@@ -32,6 +33,12 @@ fn tune(text: Str, first_limit: F64, fork: Fork) -> Session {
 
   strings = tuner.follow_steps(answer.sentences, fork.hertz)
   expect answer.is_possible and strings.size == 12
+
+  // Counting may add a twentieth of a cent to the 40.
+  for key, hertz in strings {
+    expect (tuner.cents(hertz / fork.hertz) - 100.0 * F64(key - fork.key)).abs() <= 40.05
+  }
+
   Session { limit, fork, sentences: answer.sentences, strings }
 }
 
@@ -154,6 +161,15 @@ test "the steps suit a piece in several voices, as the explanation says" (
   heard = drawn.listen(entries)
   for (lower, upper), _ in heard { expect session.is_within_limit(lower, upper) }
   session.expect_explanation_as_said(heard)
+}
+
+test "a chain of intervals takes no note over 40 cents from equal temperament" (
+  chain: Chain,
+  limit: FineLimit,
+  reference: DrawnFork,
+) {
+  set_time_limit(120s)
+  tune(chain.written(), F64(limit) / 1000.0, reference.fork()).expect_pitches_as_said()
 }
 
 const sarabande: Str = embed "../examples/sarabande.txt"

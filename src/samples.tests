@@ -1,4 +1,5 @@
 // Intervals for the tests of several modules.
+import ./drawn { written_key }
 import ./intervals { Interval }
 import ./pitch { PitchClass }
 import ./score
@@ -32,4 +33,27 @@ pub fn intervals_of(dyads: [Dyad]) -> List<Interval> {
     upper: (dyad.lower + dyad.semitones) % 12,
     time: Int(dyad.extra_time) + 1,
   })
+}
+
+// Each of these is wider when it's pure than in equal temperament, or can be.
+table Leap    | semitones: Int {
+  minor_third | 3
+  minor_sixth | 8
+  fifth       | 7
+  tritone     | 6
+}
+
+// Pairs of notes that each begin where the last ended, so that their stretches add up. Notes that
+// are drawn freely seldom move far.
+pub data Chain { first: PitchClass, is_falling: Bool, leaps: [(Leap, u8); 8] }
+
+pub fn Chain.written(self) -> Text {
+  var text = "", note: Int = @first
+  for (leap, extra_time) in @leaps {
+    next = (note + if @is_falling { -leap.semitones } else { leap.semitones }).floor_mod(12)
+    text.add("{written_key(48 + note)} {written_key(48 + next)} {Int(extra_time) + 1}\n")
+    note = next
+  }
+
+  text
 }

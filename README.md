@@ -26,9 +26,13 @@ twelve pitches. A step sounds like this:
 Counts are whole beats a minute. Where rounding would take an interval past your limit, a count has
 one or two decimals.
 
-If your limit is impossible, you hear which intervals conflict, and the smallest limit that works,
-to a tenth of a cent. The exit code is 0 for a tuning, 1 for an impossible request, and 2 for a
-mistake in the score or the command. It's 101 if the output can't be written.
+No note is more than 40 cents from equal temperament at your reference, and no option changes that.
+If no tuning keeps both your limit and the 40 cents, you hear the smallest limit that works, rounded
+up to a tenth of a cent. You also hear which intervals conflict, unless the 40 cents need a larger
+limit than the intervals alone would.
+
+The exit code is 0 for a tuning, 1 for an impossible request, and 2 for a mistake in the score or
+the command. It's 101 if the output can't be written.
 
 ## Writing a score
 
@@ -51,7 +55,7 @@ mistake in the score or the command. It's 101 if the output can't be written.
 
 Every two keys that sound together make an interval, whose harshness is its distance from pure, in
 cents. The command minimizes the sum of each interval's time multiplied by its harshness squared,
-with none past your limit. NOTES.md has the finer rules.
+with no interval past your limit and no note past the 40 cents. NOTES.md has the finer rules.
 
 ## What's proved, checked and tested
 
@@ -60,11 +64,13 @@ sizes are in thousandths of a cent.
 - The order has twelve steps, and sets each note exactly once, from the reference or an earlier note.
 - No interval is past your limit in the chosen tuning. The search's starting point is checked on
   every run, and it's proved to stay within the limit from there.
-- No other tuning within your limit, with the same reference, suits the piece better. Of those that
-  suit it as well, none is nearer to equal temperament, by the sum of squares.
-- A request is called impossible only if no tuning meets it, and the circle that you're given is the
-  cause. The circle is checked on every run, and one that passes is proved to rule out every tuning.
-  Before it's rounded up to a tenth of a cent, the suggested limit is the smallest that can be met.
+- No note of the chosen tuning is more than 40 cents from equal temperament at your reference.
+- No other tuning that keeps your limit and the 40 cents, with the same reference, suits the piece
+  better. Of those that suit it as well, none is nearer to equal temperament, by the sum of squares.
+- A request is called impossible only if no tuning keeps both. Before it's rounded up to a tenth of
+  a cent, the suggested limit is the smallest that works with the 40 cents.
+- You're given a circle exactly when the intervals alone need that same limit, and it's the cause.
+  The circle is checked on every run, and one that passes is proved to rule out every tuning.
 - You count more than six beats a second only if every order for the chosen tuning has an interval
   that fast. That covers orders by fifths, fourths, thirds and sixths from F3 up to E4, and doesn't
   limit how fast such a step is.

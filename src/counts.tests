@@ -27,9 +27,8 @@ test counts_with_decimals {
   "Bb4 E5 G#5 1", 0     => 2
 }
 
-// Optimal offsets that are next in size are at most 29.327 cents apart, the most that any pure
-// interval is from equal temperament. So no note is lower than this, where a beat matters most.
-test "hundredths of a beat place a note at the lowest possible pitch" {
+// A beat matters most where the pitch is lowest, and this is well below any that she can be given.
+test "hundredths of a beat place a note at a very low pitch" {
   lowest = Reference { key: 57, hertz: 311.0 }
   for offset in -323_000..-321_000 {
     var tuning = [-323_000; 12]

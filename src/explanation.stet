@@ -1,6 +1,7 @@
 // Explains how a tuning suits the piece, or why there's none.
-import ./feasibility { Conflict }
+import ./feasibility { Conflict, Obstacle }
 import ./intervals { Interval, Limit, Tuning, in_cents, round_to_tenth, weighted_squares }
+import ./leeway
 import ./pitch { Spelling }
 import ./speech { Sentence }
 
@@ -75,11 +76,8 @@ pub fn of_tuning(
   sentences
 }
 
-pub fn of_conflict(worst: Conflict, limit: Limit, spelling: Spelling) -> List<Sentence> {
+fn describe_circle(worst: Conflict, spelling: Spelling) -> List<Sentence> {
   var sentences: List<Sentence> = [
-    "This request is impossible.",
-    "No tuning keeps every interval in the piece within your limit of {in_cents(limit)} from pure.",
-    "Try a limit of {in_cents(worst.smallest_limit().round_up(100))} or more.",
     "The cause is a circle of {worst.circle.size} intervals that leads back to its first note.",
   ]
 
@@ -91,4 +89,21 @@ pub fn of_conflict(worst: Conflict, limit: Limit, spelling: Spelling) -> List<Se
   gap = in_cents(round_to_tenth(worst.gap()))
   sentences.push("If they were all pure, the circle would miss by {gap}, which they have to share.")
   sentences
+}
+
+pub fn of_obstacle(obstacle: Obstacle, limit: Limit, spelling: Spelling) -> List<Sentence> {
+  in_limit = "every interval in the piece within your limit of {in_cents(limit)} from pure"
+  in_leeway = "every note within {in_cents(leeway.max_offset)} of equal temperament"
+  (kept, cause) = match obstacle {
+    :circle(worst) => (in_limit, describe_circle(worst, spelling))
+    :leeway(_) => ("{in_limit}, and {in_leeway}", List<Sentence>())
+  }
+
+  verdict: List<Sentence> = [
+    "This request is impossible.",
+    "No tuning keeps {kept}.",
+    "Try a limit of {in_cents(obstacle.smallest_limit().round_up(100))} or more.",
+  ]
+
+  verdict + cause
 }

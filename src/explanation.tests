@@ -3,9 +3,8 @@ import ./solver
 
 fn explain(text: Str, limit: Limit) -> Text {
   found = intervals_in(text)
-  tuning = solver.solve(found, limit, 9) catch conflict {
-    worst = feasibility.worst_conflict(found, limit, conflict)
-    return of_conflict(worst, limit, Spelling.new()).join("\n")
+  tuning = solver.solve(found, limit, 9) catch obstacle {
+    return of_obstacle(obstacle, limit, Spelling.new()).join("\n")
   }
 
   of_tuning(found, tuning, limit, Spelling.new()).join("\n")
@@ -33,6 +32,24 @@ test "an impossible request gets its cause, and a limit that works" {
     Then comes the major third from E up to G sharp.
     Then comes the minor sixth from C up to G sharp.
     If they were all pure, the circle would miss by 41.1 cents, which they have to share.
+    """
+}
+
+test "a limit that would take a note past 40 cents gets three sentences, and no circle" {
+  expect explain("A3 C4 1, C4 Eb4 1, Eb4 F#4 1", 2_000) == """
+    This request is impossible.
+    No tuning keeps every interval in the piece within your limit of 2 cents from pure, and every note within 40 cents of equal temperament.
+    Try a limit of 2.4 cents or more.
+    """
+}
+
+test "a circle isn't given if the 40 cents need a larger limit than it does" {
+  text = "C#4 F4 1, Eb4 Bb4 1, C4 Eb4 1, Bb4 C#5 1, C#4 E4 1, F4 C5 1, A4 C5 1"
+  expect feasibility.any_tuning(intervals_in(text), 2_000) fails Conflict { .. }
+  expect explain(text, 2_000) == """
+    This request is impossible.
+    No tuning keeps every interval in the piece within your limit of 2 cents from pure, and every note within 40 cents of equal temperament.
+    Try a limit of 5 cents or more.
     """
 }
 

@@ -4,6 +4,7 @@
 // graph has a negative cycle, and the costs of its shortest paths then meet them.
 import graph
 import ./intervals { Interval, Limit, Tuning, equal_temperament, is_within, meets_limit }
+import ./leeway
 import ./pitch { PitchClass }
 
 // An interval, followed from one of its notes to the other.
@@ -127,4 +128,43 @@ pub fn worst_conflict(intervals: [Interval], limit: Limit, take first: Conflict)
 
     return worst
   }
+}
+
+// Why a request is impossible. It's only put down to the leeway where that needs a larger limit
+// than the intervals alone do.
+pub type Obstacle = circle(Conflict) | leeway(smallest: Limit)
+
+pub fn Obstacle.smallest_limit(self) -> Limit {
+  match self {
+    :circle(worst) => worst.smallest_limit()
+    :leeway(smallest) => smallest
+  }
+}
+
+pub spec fn is_the_obstacle(
+  obstacle: Obstacle,
+  intervals: [Interval],
+  limit: Limit,
+  reference: PitchClass,
+) -> Bool {
+  obstacle.smallest_limit() > limit
+    and leeway.is_smallest_limit(intervals, obstacle.smallest_limit(), reference)
+    and match obstacle {
+      :circle(worst) => worst.rules_out(intervals, limit)
+      :leeway(smallest) => any tuning: Tuning { meets_limit(intervals, tuning, smallest - 1) }
+    }
+}
+
+pub fn find_obstacle(intervals: [Interval], limit: Limit, reference: PitchClass) -> Obstacle {
+  proved require not leeway.is_possible(intervals, limit, reference)
+  claim is_the_obstacle(result, intervals, limit, reference)
+
+  _ = any_tuning(intervals, limit) catch conflict {
+    worst = worst_conflict(intervals, limit, conflict)
+    needed = worst.smallest_limit()
+    if leeway.highest_tuning(intervals, needed, reference) is not none { return :circle(worst) }
+    return :leeway(leeway.smallest_limit(intervals, needed, reference))
+  }
+
+  :leeway(leeway.smallest_limit(intervals, limit, reference))
 }

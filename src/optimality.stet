@@ -1,7 +1,7 @@
 // Proves that a tuning is the best of all if no group of notes can improve it by moving one unit.
 //
 // Take any rival. Move the notes where it's higher (or else those where it's lower) one unit
-// closer, in both tunings. That keeps both within the limit, and doesn't raise their total cost.
+// closer, in both tunings. That keeps both within the bounds, and doesn't raise their total cost.
 // Ours got no better, so the rival got no worse. Repeat until the rival has become our tuning.
 part of solver
 
@@ -13,13 +13,13 @@ spec fn is_move(start: Tuning, end: Tuning, group: Group, step: Int) -> Bool {
 
 spec fn is_no_help(
   intervals: [Interval],
-  limit: Limit,
+  bounds: Bounds,
   start: Tuning,
   group: Group,
   step: Int,
 ) -> Bool {
   every end: Tuning {
-    if is_move(start, end, group, step) and meets_limit(intervals, end, limit) {
+    if is_move(start, end, group, step) and meets(intervals, end, bounds) {
       is_no_worse(intervals, start, end)
     }
   }
@@ -27,28 +27,28 @@ spec fn is_no_help(
 
 proof fn only_one_move(
   intervals: [Interval],
-  limit: Limit,
+  bounds: Bounds,
   start: Tuning,
   end: Tuning,
   group: Group,
   step: Int,
 ) {
   require is_move(start, end, group, step)
-  claim if not meets_limit(intervals, end, limit) or is_no_worse(intervals, start, end) {
-    is_no_help(intervals, limit, start, group, step)
+  claim if not meets(intervals, end, bounds) or is_no_worse(intervals, start, end) {
+    is_no_help(intervals, bounds, start, group, step)
   }
 }
 
 spec fn is_settled(
   intervals: [Interval],
-  limit: Limit,
+  bounds: Bounds,
   reference: PitchClass,
   tuning: Tuning,
 ) -> Bool {
   every group in 1..=all_notes {
     is_in(group, reference)
-      or is_no_help(intervals, limit, tuning, group, 1)
-        and is_no_help(intervals, limit, tuning, group, -1)
+      or is_no_help(intervals, bounds, tuning, group, 1)
+        and is_no_help(intervals, bounds, tuning, group, -1)
   }
 }
 
@@ -137,15 +137,15 @@ proof fn departure_is_convex(tuning: Tuning, rival: Tuning, step: Int) {
   }
 }
 
-proof fn limit_is_convex(
+proof fn bounds_are_convex(
   intervals: [Interval],
-  limit: Limit,
+  bounds: Bounds,
   tuning: Tuning,
   rival: Tuning,
   step: Int,
 ) {
-  require meets_limit(intervals, tuning, limit), meets_limit(intervals, rival, limit)
-  claim meets_limit(intervals, nearer(tuning, rival, step), limit)
+  require meets(intervals, tuning, bounds), meets(intervals, rival, bounds)
+  claim meets(intervals, nearer(tuning, rival, step), bounds)
 }
 
 spec fn units_apart(one: Tuning, other: Tuning, count: Int) -> Int {
@@ -169,13 +169,13 @@ proof fn comes_nearer(tuning: Tuning, rival: Tuning, step: Int) {
 
 proof fn beats_rival(
   intervals: [Interval],
-  limit: Limit,
+  bounds: Bounds,
   reference: PitchClass,
   tuning: Tuning,
   rival: Tuning,
 ) {
-  require is_settled(intervals, limit, reference, tuning), rival[reference] == tuning[reference]
-  require meets_limit(intervals, tuning, limit), meets_limit(intervals, rival, limit)
+  require is_settled(intervals, bounds, reference, tuning), rival[reference] == tuning[reference]
+  require meets(intervals, tuning, bounds), meets(intervals, rival, bounds)
   claim is_no_worse(intervals, tuning, rival)
   decreases units_apart(tuning, rival, 12)
 
@@ -183,9 +183,9 @@ proof fn beats_rival(
     step = if any note in 0..12 { rival[note] > tuning[note] } { 1 } else { -1 }
     group = group_beyond(tuning, rival, step, 12)
 
-    // Both moves stay within the limit, and ours is one that the search has tried.
-    limit_is_convex(intervals, limit, tuning, rival, step)
-    limit_is_convex(intervals, limit, rival, tuning, -step)
+    // Both moves stay within the bounds, and ours is one that the search has tried.
+    bounds_are_convex(intervals, bounds, tuning, rival, step)
+    bounds_are_convex(intervals, bounds, rival, tuning, -step)
     prove group > 0 and not is_in(group, reference)
     prove is_move(tuning, nearer(tuning, rival, step), group, step)
     prove is_no_worse(intervals, tuning, nearer(tuning, rival, step))
@@ -194,25 +194,25 @@ proof fn beats_rival(
     strain_is_convex(intervals, tuning, rival, step)
     departure_is_convex(tuning, rival, step)
     comes_nearer(tuning, rival, step)
-    beats_rival(intervals, limit, reference, tuning, nearer(rival, tuning, -step))
+    beats_rival(intervals, bounds, reference, tuning, nearer(rival, tuning, -step))
   }
 }
 
 proof fn settled_is_best(
   intervals: [Interval],
-  limit: Limit,
+  bounds: Bounds,
   reference: PitchClass,
   tuning: Tuning,
 ) {
-  require is_settled(intervals, limit, reference, tuning), tuning[reference] == 0
-  require meets_limit(intervals, tuning, limit)
-  claim is_best(intervals, limit, reference, tuning)
+  require is_settled(intervals, bounds, reference, tuning), tuning[reference] == 0
+  require meets(intervals, tuning, bounds)
+  claim is_best_within(intervals, bounds, reference, tuning)
 
   prove every rival: Tuning {
-    if rival[reference] == 0 and meets_limit(intervals, rival, limit) {
+    if rival[reference] == 0 and meets(intervals, rival, bounds) {
       is_no_worse(intervals, tuning, rival)
     }
   } by {
-    beats_rival(intervals, limit, reference, tuning, rival)
+    beats_rival(intervals, bounds, reference, tuning, rival)
   }
 }

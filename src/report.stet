@@ -1,7 +1,7 @@
 // Turns a score and a request into all that the player is told.
 import ./counts
 import ./explanation
-import ./feasibility { Conflict }
+import ./feasibility { Obstacle, is_the_obstacle }
 import ./instructions
 import ./intervals { Interval, Limit, Tuning, is_allowed, meets_limit }
 import ./order { Step }
@@ -38,30 +38,23 @@ spec fn suits(tuning: Tuning, steps: [Step], found: [Interval], wish: Request) -
     and (order.has_no_slow_order(tuning, wish.reference) or not steps.any(step => step.is_fast()))
 }
 
-spec fn is_the_obstacle(worst: Conflict, found: [Interval], limit: Limit) -> Bool {
-  worst.rules_out(found, limit)
-    and any tuning: Tuning { meets_limit(found, tuning, worst.smallest_limit()) }
-    and every smaller in 0..worst.smallest_limit() {
-      every tuning: Tuning { not meets_limit(found, tuning, smaller) }
-    }
-}
-
 pub fn write(piece: Score, wish: Request) -> Report {
   // She's only told that it's impossible when no tuning would do.
   claim if not result.is_possible {
+    found = weights.weigh(piece.sounds)
     every tuning: Tuning {
-      not meets_limit(weights.weigh(piece.sounds), tuning, wish.limit)
+      not is_allowed(found, tuning, wish.limit, pitch.class_of(wish.reference.key))
     }
   }
 
-  // Then she's told of a circle in her piece that's the cause, and of the smallest limit that
-  // works.
+  // Then she's told of the cause, and of the smallest limit that works.
   claim if not result.is_possible {
-    any worst: Conflict {
-      is_the_obstacle(worst, weights.weigh(piece.sounds), wish.limit)
+    found = weights.weigh(piece.sounds)
+    any obstacle: Obstacle {
+      is_the_obstacle(obstacle, found, wish.limit, pitch.class_of(wish.reference.key))
         and result.sentences
           == uneven_voice_warnings(piece.voices)
-            + explanation.of_conflict(worst, wish.limit, piece.spelling)
+            + explanation.of_obstacle(obstacle, wish.limit, piece.spelling)
     }
   }
 
@@ -83,9 +76,8 @@ pub fn write(piece: Score, wish: Request) -> Report {
   Request { limit, reference } = wish
   warnings = uneven_voice_warnings(piece.voices)
   found = weights.weigh(piece.sounds)
-  tuning = solver.solve(found, limit, pitch.class_of(reference.key)) catch conflict {
-    worst = feasibility.worst_conflict(found, limit, conflict)
-    reasons = explanation.of_conflict(worst, limit, piece.spelling)
+  tuning = solver.solve(found, limit, pitch.class_of(reference.key)) catch obstacle {
+    reasons = explanation.of_obstacle(obstacle, limit, piece.spelling)
     return Report { is_possible: false, sentences: warnings + reasons }
   }
 

@@ -196,7 +196,7 @@ test "a note that has no good consonance is still set as described" {
   text = "G5 F4 2, Bb4 C4 A4 1, B4 F#4 2, Eb4 C#5 B4 1, A5 C#4 F#4 50, E4 C5 2, G5 Eb4 2,"
     + " E5 G#4 50, C#4 F5 D5 2"
   session = tune(text, 11.0, Fork { key: 57, hertz: 622.0 })
-  expect session.sentences.any(sentence => sentence.contains("1,399 beats a minute"))
+  expect session.sentences.any(sentence => sentence.contains("1,348 beats a minute"))
   session.expect_pitches_as_said()
 }
 
@@ -220,7 +220,7 @@ fn gap_from(start: Int, circle: [(Int, Int)]) -> F64? {
 // No score is impossible within 16 cents.
 type TightLimit = Int where 0 <= it <= 16_000
 
-test "an impossible request names a circle in the piece, and the smallest limit" (
+test "an impossible request names the smallest limit, and a circle or the 40 cents" (
   entries: List<Entry>,
   thousandths: TightLimit,
 ) {
@@ -234,6 +234,14 @@ test "an impossible request names a circle in the piece, and the smallest limit"
   if answer.is_possible { return }
   expect number_after("your limit of", said) == limit and not said.contains("Step")
 
+  suggested = number_after("Try a limit of", said)
+  expect ask(text, suggested, fork).is_possible
+  expect not ask(text, (suggested - 0.1).round_to(1), fork).is_possible
+  if said.contains("and every note within 40 cents") {
+    expect said.ends_with(" or more.")
+    return
+  }
+
   circle = answer.sentences
     .filter(sentence => sentence.contains(" up to "))
     .map(sentence => tuner.interval_in(sentence))
@@ -245,10 +253,7 @@ test "an impossible request names a circle in the piece, and the smallest limit"
 
   // Each interval has to take its share of the gap, so the limit that's suggested is the least.
   share = gap / F64(circle.size)
-  suggested = number_after("Try a limit of", said)
   expect limit < share + 0.001 and share - 0.001 < suggested < share + 0.101
-  expect ask(text, suggested, fork).is_possible
-  expect not ask(text, (suggested - 0.1).round_to(1), fork).is_possible
 }
 
 type VoiceNumber = Int where 0 <= it < 4

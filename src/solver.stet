@@ -9,9 +9,10 @@ part optimality
 
 import ./feasibility
 import ./intervals {
-  Interval, Limit, Tuning, distance_outside, is_within, meets_limit, squared, strain,
-  weighted_squares,
+  Interval, Limit, Tuning, distance_outside, is_allowed, is_near_equal, is_within, meets_limit,
+  squared, strain, weighted_squares,
 }
+import ./leeway
 import ./pitch { PitchClass }
 
 // About 8 cents. This only affects how soon the search ends.
@@ -25,7 +26,7 @@ spec fn is_no_worse(intervals: [Interval], one: Tuning, other: Tuning) -> Bool {
     or (strain(intervals, one) == strain(intervals, other) and departure(one) <= departure(other))
 }
 
-// No tuning within the limit suits the piece better, or as well and nearer to equal temperament.
+// No tuning that's allowed suits the piece better, or as well and nearer to equal temperament.
 pub spec fn is_best(
   intervals: [Interval],
   limit: Limit,
@@ -33,7 +34,26 @@ pub spec fn is_best(
   tuning: Tuning,
 ) -> Bool {
   every other: Tuning {
-    if other[reference] == 0 and meets_limit(intervals, other, limit) {
+    if is_allowed(intervals, other, limit, reference) { is_no_worse(intervals, tuning, other) }
+  }
+}
+
+// What one search has to stay within.
+data Bounds { limit: Limit, keeps_leeway: Bool }
+
+spec fn meets(intervals: [Interval], tuning: Tuning, bounds: Bounds) -> Bool {
+  meets_limit(intervals, tuning, bounds.limit)
+    and (not bounds.keeps_leeway or is_near_equal(tuning))
+}
+
+spec fn is_best_within(
+  intervals: [Interval],
+  bounds: Bounds,
+  reference: PitchClass,
+  tuning: Tuning,
+) -> Bool {
+  every other: Tuning {
+    if other[reference] == 0 and meets(intervals, other, bounds) {
       is_no_worse(intervals, tuning, other)
     }
   }
@@ -76,18 +96,18 @@ fn relative_to(reference: PitchClass, tuning: Tuning) -> Tuning {
 // Tries every group once in each direction, and keeps each move that helps.
 fn improved(
   intervals: [Interval],
-  limit: Limit,
+  bounds: Bounds,
   reference: PitchClass,
   start: Tuning,
   step: Int,
 ) -> Tuning {
-  claim if meets_limit(intervals, start, limit) { meets_limit(intervals, result, limit) }
+  claim if meets(intervals, start, bounds) { meets(intervals, result, bounds) }
   claim result[reference] == start[reference]
   claim if result == start {
     every group in 1..=all_notes {
       is_in(group, reference)
-        or is_no_help(intervals, limit, start, group, step)
-          and is_no_help(intervals, limit, start, group, -step)
+        or is_no_help(intervals, bounds, start, group, step)
+          and is_no_help(intervals, bounds, start, group, -step)
     }
   }
 
@@ -98,16 +118,17 @@ fn improved(
     invariant if best == start {
       every tried in 1..group {
         is_in(tried, reference)
-          or is_no_help(intervals, limit, start, tried, step)
-            and is_no_help(intervals, limit, start, tried, -step)
+          or is_no_help(intervals, bounds, start, tried, step)
+            and is_no_help(intervals, bounds, start, tried, -step)
       }
     }
 
     if is_in(group, reference) { continue }
     for signed_step in [step, -step] {
       candidate = moved(best, group, signed_step)
-      proof only_one_move(intervals, limit, best, candidate, group, signed_step)
-      if not is_within(intervals, candidate, limit) { continue }
+      proof only_one_move(intervals, bounds, best, candidate, group, signed_step)
+      if not is_within(intervals, candidate, bounds.limit) { continue }
+      if bounds.keeps_leeway and not leeway.holds(candidate) { continue }
       candidate_cost = cost(intervals, candidate)
       if candidate_cost < best_cost {
         best = candidate
@@ -119,33 +140,48 @@ fn improved(
   best
 }
 
-// Returns the best tuning that leaves the reference where it is, or fails with a Conflict.
-pub fn solve(intervals: [Interval], limit: Limit, reference: PitchClass) -> Tuning {
-  claim if succeeds {
-    meets_limit(intervals, result, limit) and result[reference] == 0
-  }
+fn search(intervals: [Interval], bounds: Bounds, reference: PitchClass, start: Tuning) -> Tuning {
+  proved require meets(intervals, start, bounds) and start[reference] == 0
+  claim meets(intervals, result, bounds) and result[reference] == 0
+  claim is_best_within(intervals, bounds, reference, result)
 
-  claim if succeeds { is_best(intervals, limit, reference, result) }
-  claim if fails {
-    every tuning: Tuning { not meets_limit(intervals, tuning, limit) }
-  }
-
-  claim if fails conflict { conflict.rules_out(intervals, limit) }
-
-  start = feasibility.any_tuning(intervals, limit)
-  var best = relative_to(reference, start), step = first_step
+  var best = start, step = first_step
   while step > 0 {
-    // The search starts within the limit, and never leaves it.
-    invariant meets_limit(intervals, best, limit) and best[reference] == 0
+    // The search starts within the bounds, and never leaves them.
+    invariant meets(intervals, best, bounds) and best[reference] == 0
 
     // It only ends once a pass with a step of one unit has found nothing better.
-    invariant step > 0 or is_settled(intervals, limit, reference, best)
+    invariant step > 0 or is_settled(intervals, bounds, reference, best)
 
-    next = improved(intervals, limit, reference, best, step)
+    next = improved(intervals, bounds, reference, best, step)
     if next == best { step /= 2 }
     best = next
   }
 
-  proof settled_is_best(intervals, limit, reference, best)
+  proof settled_is_best(intervals, bounds, reference, best)
   best
+}
+
+// Returns the best tuning that's allowed, or fails with an Obstacle.
+pub fn solve(intervals: [Interval], limit: Limit, reference: PitchClass) -> Tuning {
+  claim if succeeds { is_allowed(intervals, result, limit, reference) }
+  claim if succeeds { is_best(intervals, limit, reference, result) }
+  claim if fails { not leeway.is_possible(intervals, limit, reference) }
+  claim if fails obstacle {
+    feasibility.is_the_obstacle(obstacle, intervals, limit, reference)
+  }
+
+  some_tuning = feasibility.any_tuning(intervals, limit) catch _ {
+    fail feasibility.find_obstacle(intervals, limit, reference)
+  }
+
+  // Tunings can tie in both parts of the cost, and then the search's path decides. It goes without
+  // the leeway first, so that the leeway never changes a tuning that keeps it anyway.
+  start = relative_to(reference, some_tuning)
+  free = search(intervals, Bounds { limit, keeps_leeway: false }, reference, start)
+  if leeway.holds(free) { return free }
+
+  highest = leeway.highest_tuning(intervals, limit, reference)
+    else fail feasibility.find_obstacle(intervals, limit, reference)
+  search(intervals, Bounds { limit, keeps_leeway: true }, reference, highest)
 }

@@ -32,19 +32,35 @@ test "a comma is shared in inverse proportion to time" {
   expect harshnesses("C4 E4 6, E4 G#4 3, G#3 C4 2", no_limit) == [6_843, 13_686, 20_529]
 }
 
+const three_minor_thirds = "A3 C4 1, C4 Eb4 1, Eb4 F#4 1"
+
+test "a note may be exactly 40 cents away, on either side" {
+  // The thirds would rise by 46.923 cents if they were pure, so they share 6.923.
+  found = intervals_in(three_minor_thirds)
+  expect solve(found, each(2_308, no_limit), 9)[6] == 40_000
+  expect solve(found, each(2_308, no_limit), 6)[9] == -40_000
+  expect solve(found, 2_307, each(9, 6)) fails :leeway(2_308)
+}
+
+test "the 40 cents are measured from the reference" {
+  expect solve(intervals_in(three_minor_thirds), 0, 0)
+    == [0, 0, 0, 15_641, 0, 0, 31_282, 0, 0, -15_641, 0, 0]
+}
+
 test "the longest durations don't overflow" {
   expect harshnesses("C2 C3 C4 E4 G#4 E5 G#5 72057594037927935", no_limit).size == 4
 }
 
 // A second solver, by another method (ADMM, in floats). It gives each interval a stretch of its own
 // within the limit, and raises a price on any difference from the notes' until there's none.
-fn model_harshnesses(found: [Interval], limit: Limit) -> List<F64> {
+fn model_harshnesses(found: [Interval], limit: Limit, reference: PitchClass) -> List<F64> {
   var offsets = [0.0; 12]
   var stretches = List.filled(found.size, 0.0), prices = List.filled(found.size, 0.0)
   var distances = List.filled(found.size, 0.0)
   loop {
     var change = 0.0
     for note in 0..12 {
+      if note == reference { continue }
       var pull = 0.0, weight = 1.0
       for at, interval in found {
         if note != interval.lower and note != interval.upper { continue }
@@ -53,7 +69,7 @@ fn model_harshnesses(found: [Interval], limit: Limit) -> List<F64> {
         weight += 1.0
       }
 
-      offsets[note] += pull / weight
+      offsets[note] = (offsets[note] + pull / weight).clamp(-40_000.0, 40_000.0)
     }
 
     for at, interval in found {
@@ -76,7 +92,7 @@ test "both solvers find a pure tuning that the model approaches slowly" {
   found =
     intervals_in("C#4 F4 1, C4 F4 1") + List.filled(18, Interval { lower: 0, upper: 1, time: 1 })
   expect weighted_squares(found, solve(found, 3000, 0)) == 0
-  expect model_harshnesses(found, 3000).all(harshness => harshness < 10.0)
+  expect model_harshnesses(found, 3000, 0).all(harshness => harshness < 10.0)
 }
 
 test "agrees with a second solver to a hundredth of a cent" (
@@ -88,7 +104,7 @@ test "agrees with a second solver to a hundredth of a cent" (
   found = intervals_of(dyads)
   limit = cents * 1000
   tuning = solve(found, limit, reference) catch _ { return }
-  for at, expected in model_harshnesses(found, limit) {
+  for at, expected in model_harshnesses(found, limit, reference) {
     expect (F64(found[at].harshness(tuning)) - expected).abs() < 10.0
   }
 }
@@ -118,6 +134,10 @@ test "notes that nothing ties to the reference are centered on equal temperament
   for note in 0..12 {
     joined = joined_to(note, found).keys()
     if joined.has(reference) { continue }
-    expect 2 * joined.sum(other => tuning[other]).abs() <= joined.size
+
+    // They can only be off center if a note on the other side has no room to move.
+    total = joined.sum(other => tuning[other])
+    expect 2 * total.abs() <= joined.size
+      or joined.any(other => tuning[other] == -40_000 * total.sign())
   }
 }

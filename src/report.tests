@@ -169,7 +169,14 @@ test "a chain of intervals takes no note over 40 cents from equal temperament" (
   reference: DrawnFork,
 ) {
   set_time_limit(120s)
-  tune(chain.written(), F64(limit) / 1000.0, reference.fork()).expect_pitches_as_said()
+  session = tune(chain.written(), F64(limit) / 1000.0, reference.fork())
+  session.expect_pitches_as_said()
+  session.expect_explanation_as_said(heard_in(chain.written()))
+}
+
+fn heard_in(text: Str) -> Heard {
+  found = samples.intervals_in(text)
+  Map.of(found, interval => ((Int(interval.lower), Int(interval.upper)), interval.time))
 }
 
 const sarabande: Str = embed "../examples/sarabande.txt"
@@ -178,12 +185,10 @@ const sarabande: Str = embed "../examples/sarabande.txt"
 test "the sarabande is tuned as the explanation says, at any pitch" {
   set_time_limit(120s)
   session = tune(sarabande, each(0.0, 22.0), Fork { key: 57, hertz: each(312.0, 622.0) })
-  found = weights.weigh(score.parse(sarabande).sounds)
+  heard = heard_in(sarabande)
   session.expect_pitches_as_said()
-  expect found.all(interval => session.is_within_limit(interval.lower, interval.upper))
-  session.expect_explanation_as_said(
-    Map.of(found, interval => ((Int(interval.lower), Int(interval.upper)), interval.time))
-  )
+  for (lower, upper), _ in heard { expect session.is_within_limit(lower, upper) }
+  session.expect_explanation_as_said(heard)
 }
 
 test "whole beats are given up where they would pass the limit" {
@@ -217,16 +222,7 @@ fn gap_from(start: Int, circle: [(Int, Int)]) -> F64? {
   if note == start { max(lowest, -highest) } else { none }
 }
 
-// No score is impossible within 16 cents.
-type TightLimit = Int where 0 <= it <= 16_000
-
-test "an impossible request names the smallest limit, and a circle or the 40 cents" (
-  entries: List<Entry>,
-  thousandths: TightLimit,
-) {
-  set_time_limit(120s)
-  text = drawn.written(entries)
-  limit = F64(thousandths) / 1000.0
+fn expect_refusal_as_said(text: Str, heard: Heard, limit: F64) {
   fork = Fork { key: 57, hertz: 415.0 }
   answer = ask(text, limit, fork)
   said = answer.sentences.join(" ")
@@ -245,7 +241,6 @@ test "an impossible request names the smallest limit, and a circle or the 40 cen
   circle = answer.sentences
     .filter(sentence => sentence.contains(" up to "))
     .map(sentence => tuner.interval_in(sentence))
-  heard = drawn.listen(entries)
   expect circle.all(interval => heard.has(interval))
   expect number_after("a circle of", said) == F64(circle.size)
   gap = gap_from(circle[0].0, circle) else gap_from(circle[0].1, circle) else panic("it's open")
@@ -254,6 +249,25 @@ test "an impossible request names the smallest limit, and a circle or the 40 cen
   // Each interval has to take its share of the gap, so the limit that's suggested is the least.
   share = gap / F64(circle.size)
   expect limit < share + 0.001 and share - 0.001 < suggested < share + 0.101
+}
+
+// No score is impossible within 16 cents.
+type TightLimit = Int where 0 <= it <= 16_000
+
+test "an impossible request names the smallest limit, and a circle or the 40 cents" (
+  entries: List<Entry>,
+  thousandths: TightLimit,
+) {
+  set_time_limit(120s)
+  expect_refusal_as_said(drawn.written(entries), drawn.listen(entries), F64(thousandths) / 1000.0)
+}
+
+test "a chain that's impossible gets the smallest limit and its cause too" (
+  chain: Chain,
+  thousandths: TightLimit,
+) {
+  set_time_limit(120s)
+  expect_refusal_as_said(chain.written(), heard_in(chain.written()), F64(thousandths) / 1000.0)
 }
 
 type VoiceNumber = Int where 0 <= it < 4

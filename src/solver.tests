@@ -1,4 +1,4 @@
-import ./samples { Dyad, SmallLimit, intervals_in, intervals_of }
+import ./samples { Chain, Dyad, SmallLimit, intervals_in, intervals_of }
 
 const no_limit = 1_200_000
 
@@ -95,18 +95,29 @@ test "both solvers find a pure tuning that the model approaches slowly" {
   expect model_harshnesses(found, 3000, 0).all(harshness => harshness < 10.0)
 }
 
+fn expect_agreement(found: [Interval], limit: Limit, reference: PitchClass) {
+  tuning = solve(found, limit, reference) catch _ { return }
+  for at, expected in model_harshnesses(found, limit, reference) {
+    expect (F64(found[at].harshness(tuning)) - expected).abs() < 10.0
+  }
+}
+
 test "agrees with a second solver to a hundredth of a cent" (
   dyads: [Dyad; 20],
   cents: SmallLimit,
   reference: PitchClass,
 ) {
   set_time_limit(120s)
-  found = intervals_of(dyads)
-  limit = cents * 1000
-  tuning = solve(found, limit, reference) catch _ { return }
-  for at, expected in model_harshnesses(found, limit, reference) {
-    expect (F64(found[at].harshness(tuning)) - expected).abs() < 10.0
-  }
+  expect_agreement(intervals_of(dyads), cents * 1000, reference)
+}
+
+test "agrees with the second solver on chains, which often reach the 40 cents" (
+  chain: Chain,
+  cents: SmallLimit,
+  reference: PitchClass,
+) {
+  set_time_limit(120s)
+  expect_agreement(intervals_in(chain.written()), cents * 1000, reference)
 }
 
 // The notes that intervals join to this one, directly or through others.

@@ -67,10 +67,10 @@ sizes are in thousandths of a cent.
 - No note of the chosen tuning is more than 40 cents from equal temperament at your reference.
 - No other tuning that keeps your limit and the 40 cents, with the same reference, suits the piece
   better. Of those that suit it as well, none is nearer to equal temperament, by the sum of squares.
-- A request is called impossible only if no tuning keeps both. Before it's rounded up to a tenth of
-  a cent, the suggested limit is the smallest that works with the 40 cents.
-- You're given a circle exactly when the intervals alone need that same limit, and it's the cause.
-  The circle is checked on every run, and one that passes is proved to rule out every tuning.
+- A request is called impossible only if no tuning keeps both. The suggested limit works with the 40
+  cents, and is the smallest that does, rounded up to a tenth of a cent.
+- You're given a circle exactly when the intervals alone need that same smallest limit. The circle
+  is checked on every run, and one that passes is proved to rule out every tuning.
 - You count more than six beats a second only if every order for the chosen tuning has an interval
   that fast. That covers orders by fifths, fourths, thirds and sixths from F3 up to E4, and doesn't
   limit how fast such a step is.

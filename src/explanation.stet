@@ -102,7 +102,7 @@ pub fn of_obstacle(obstacle: Obstacle, limit: Limit, spelling: Spelling) -> List
   verdict: List<Sentence> = [
     "This request is impossible.",
     "No tuning keeps {kept}.",
-    "Try a limit of {in_cents(obstacle.smallest_limit().round_up(100))} or more.",
+    "Try a limit of {in_cents(obstacle.suggested_limit())} or more.",
   ]
 
   verdict + cause

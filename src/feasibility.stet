@@ -141,6 +141,13 @@ pub fn Obstacle.smallest_limit(self) -> Limit {
   }
 }
 
+// The smallest limit, rounded up to a tenth of a cent.
+pub fn Obstacle.suggested_limit(self) -> Limit {
+  claim result % 100 == 0 and @smallest_limit() <= result < @smallest_limit() + 100
+
+  @smallest_limit().round_up(100)
+}
+
 pub spec fn is_the_obstacle(
   obstacle: Obstacle,
   intervals: [Interval],
@@ -149,6 +156,7 @@ pub spec fn is_the_obstacle(
 ) -> Bool {
   obstacle.smallest_limit() > limit
     and leeway.is_smallest_limit(intervals, obstacle.smallest_limit(), reference)
+    and leeway.is_possible(intervals, obstacle.suggested_limit(), reference)
     and match obstacle {
       :circle(worst) => worst.rules_out(intervals, limit)
       :leeway(smallest) => any tuning: Tuning { meets_limit(intervals, tuning, smallest - 1) }

@@ -14,7 +14,9 @@ screen reader.
   22 unless you say, which just allows a Pythagorean third. A limit of 15.7 is always possible.
 - `--reference` is the note of your fork. It's A4 unless you say.
 - `--pitch` is that note's frequency in hertz. For A4 it's 415 unless you say. Any other reference
-  needs it.
+  needs it. A4 can be from 380 to 480, and the range moves with the note, so C5 can be from 452 to
+  570. That catches a C fork if you forget `--reference`, but a fork for G or B flat can still pass
+  for an A.
 - `--help` describes the options and the score. A dash in place of the file reads standard input.
 
 You hear how well the tuning suits the piece, then twelve steps from F3 up to E4, and then the

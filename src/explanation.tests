@@ -36,7 +36,7 @@ test "an impossible request gets its cause, and a limit that works" {
 }
 
 test "a limit that would take a note past 40 cents gets three sentences, and no circle" {
-  expect explain("A3 C4 1, C4 Eb4 1, Eb4 F#4 1", 2_000) == """
+  expect explain(samples.three_minor_thirds, 2_000) == """
     This request is impossible.
     No tuning keeps every interval in the piece within your limit of 2 cents from pure, and every note within 40 cents of equal temperament.
     Try a limit of 2.4 cents or more.

@@ -109,6 +109,18 @@ test "a bad command line is refused in sentences" with scenarios {
   })
 }
 
+test "a C fork isn't taken for an A, nor an A fork for a C" with scenarios {
+  with_tool(() => {
+    write_file("thirds", samples.three_minor_thirds)
+    expect run_command("thirds --pitch 523.3")
+      == refusal("The pitch of A 4 has to be a number of hertz from 380 to 480.")
+    expect run_command("thirds --reference C5 --pitch 440")
+      == refusal("The pitch of C 5 has to be a number of hertz from 452 to 570.")
+    expect run_command("thirds --reference C5 --pitch 523.3")
+      == CommandResult { stdout: "{answers.minor_thirds_from_a_c_fork}\n" }
+  })
+}
+
 test "the help is in sentences too" with scenarios {
   with_tool(() => {
     expect run_command("--help") == CommandResult { stdout: help.join("\n") + "\n" }

@@ -8,11 +8,11 @@ data Fork { key: Int, hertz: F64 }
 type Permille = Int where 0 <= it <= 1000
 data DrawnFork { key: pitch.KeyNumber, height: Permille }
 
-// Any reference that's accepted, from half an octave below modern pitch to half an octave above.
+// Any reference that's accepted, which puts A4 from 380 to 480 hertz.
 fn DrawnFork.fork(self) -> Fork {
-  modern = 440.0 * (F64(@key - 57) / 12.0).exp2()
-  lowest = (modern / F64(2).sqrt()).ceil()
-  highest = (modern * F64(2).sqrt()).floor()
+  ratio = (F64(@key - 57) / 12.0).exp2()
+  lowest = (380.0 * ratio).ceil()
+  highest = (480.0 * ratio).floor()
   Fork { key: @key, hertz: lowest + (highest - lowest) * F64(@height) / 1000.0 }
 }
 
@@ -184,7 +184,7 @@ const sarabande: Str = embed "../examples/sarabande.txt"
 // A quick run draws only a few small scores, so this gives it a real one.
 test "the sarabande is tuned as the explanation says, at any pitch" {
   set_time_limit(120s)
-  session = tune(sarabande, each(0.0, 22.0), Fork { key: 57, hertz: each(312.0, 622.0) })
+  session = tune(sarabande, each(0.0, 22.0), Fork { key: 57, hertz: each(380.0, 480.0) })
   heard = heard_in(sarabande)
   session.expect_pitches_as_said()
   for (lower, upper), _ in heard { expect session.is_within_limit(lower, upper) }
@@ -200,8 +200,8 @@ test "whole beats are given up where they would pass the limit" {
 test "a note that has no good consonance is still set as described" {
   text = "G5 F4 2, Bb4 C4 A4 1, B4 F#4 2, Eb4 C#5 B4 1, A5 C#4 F#4 50, E4 C5 2, G5 Eb4 2,"
     + " E5 G#4 50, C#4 F5 D5 2"
-  session = tune(text, 11.0, Fork { key: 57, hertz: 622.0 })
-  expect session.sentences.any(sentence => sentence.contains("1,348 beats a minute"))
+  session = tune(text, 11.0, Fork { key: 57, hertz: 480.0 })
+  expect session.sentences.any(sentence => sentence.contains("1,040 beats a minute"))
   session.expect_pitches_as_said()
 }
 

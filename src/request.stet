@@ -12,6 +12,8 @@ const default_limit = "22"
 
 const a4 = 57
 const baroque_a4_hertz = 415.0
+const lowest_a4_hertz = 380.0
+const highest_a4_hertz = 480.0
 
 fn parse_limit(text: Str) -> Limit? { Limit.of((try Cents.read(text)).units) }
 
@@ -21,11 +23,10 @@ fn parse_hertz(text: Str?, key: KeyNumber) -> F64 {
     fail RequestError { message: "A reference other than A 4 needs the pitch option too." }
   }
 
-  // Further than half an octave from modern pitch, the note or its octave has to be a slip, and
-  // tuning to it could break strings.
-  modern = 440.0 * (F64(key - a4) / 12.0).exp2()
-  lowest = (modern / F64(2).sqrt()).ceil()
-  highest = (modern * F64(2).sqrt()).floor()
+  // Outside this range, the fork is likely for another note, and tuning to it could break strings.
+  ratio_to_a4 = (F64(key - a4) / 12.0).exp2()
+  lowest = (lowest_a4_hertz * ratio_to_a4).ceil()
+  highest = (highest_a4_hertz * ratio_to_a4).floor()
   if digits.to_float() is some(hertz) and lowest <= hertz <= highest { return hertz }
 
   name = pitch.Spelling.new().key_name(key)

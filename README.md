@@ -52,6 +52,8 @@ the command. It's 101 if the output can't be written.
 - Several notes before one duration are a chord. `rest`, or `r`, is a silence.
 - `voice` and a name of one word begin a voice. All voices start together, and one that you name
   again goes on from where it stopped. Capitals don't matter anywhere.
+- With two voices or more, the first thing that you hear is how many. If it's more than you wrote, a
+  name is misspelled, or some notes come before the first name.
 
 ## How the tuning is chosen
 

@@ -89,6 +89,8 @@ pub fn written(entries: [Entry]) -> Text {
   text
 }
 
+pub fn voice_count(entries: [Entry]) -> Int { Set.of(entries.map(entry => entry.voice)).size }
+
 fn ticks_in(entries: [Entry], voice: Voice) -> Int {
   entries.filter(entry => entry.voice == voice).sum(entry => entry.length.ticks())
 }

@@ -13,7 +13,9 @@ test "a score in a file gets an explanation, an order and its pitches" with scen
   with_tool(() => {
     answer = run_command("sarabande --limit 15 --pitch 440")
     expect answer.exit_code == 0 and answer.stderr == ""
-    expect answer.stdout.starts_with("This tuning keeps every interval in the piece within")
+    expect answer.stdout.starts_with(
+      "The score has 2 voices.\nThis tuning keeps every interval in the piece within"
+    )
     expect answer.stdout.lines().count(line => line.starts_with("Step ")) == 12
     expect answer.stdout.contains("\nA 3 is 220 hertz, which is the same.\n")
   })
@@ -35,10 +37,11 @@ test "a chain of thirds is tempered, so that no note is more than 40 cents away"
   })
 }
 
-test "a voice that ends early is mentioned first" with scenarios {
+test "a voice that ends early is mentioned just after the number of voices" with scenarios {
   with_tool(() => {
     expect run_command("-", input: "C4 1\nvoice bass\nC3 2").stdout.starts_with(
-      "Check your durations, since the voice that begins on line 1 ends before the one on line 2.\n"
+      "The score has 2 voices.\n"
+        + "Check your durations, since the voice that begins on line 1 ends before the one on line 2.\n"
     )
   })
 }
@@ -47,8 +50,32 @@ test "a score that's cut short after a voice's name gets a warning" with scenari
   with_tool(() => {
     right_hand = sarabande.cut_text("D3 3").0
     expect right_hand.ends_with("voice left\n")
-    expect run_command("-", input: right_hand).stdout
-      .starts_with("Check your durations, since the voice that begins on line 12 ends before")
+    expect run_command("-", input: right_hand).stdout.starts_with(
+      "The score has 2 voices.\n"
+        + "Check your durations, since the voice that begins on line 12 ends before"
+    )
+  })
+}
+
+test "a misspelled voice is counted, though the voices end together" with scenarios {
+  with_tool(() => {
+    text = "voice right\nE4 1\nvoice left\nC3 1\nvoice rihgt\nG4 1\n"
+    expect run_command("- --pitch 480", input: text)
+      == CommandResult { stdout: "{answers.misspelled_voice}\n" }
+  })
+}
+
+test "the voices are counted even if the request is impossible" with scenarios {
+  with_tool(() => {
+    expect run_command("- --limit 5", input: "voice right\nE4 G#4 C5 2\nvoice left\nC3 1\n")
+      == CommandResult { exit_code: 1, stdout: "{answers.uneven_and_impossible}\n" }
+  })
+}
+
+test "one voice isn't counted, even if it's named twice" with scenarios {
+  with_tool(() => {
+    expect run_command("-", input: "voice right\nC4 E4 1\nvoice Right\nG4 1")
+      == run_command("-", input: "C4 E4 1, G4 1")
   })
 }
 

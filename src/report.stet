@@ -28,6 +28,13 @@ fn uneven_voice_warnings(voices: [Voice]) -> List<Sentence> {
   warnings
 }
 
+// A misspelled name begins a voice of its own, which she can notice by their number.
+fn about_voices(voices: [Voice]) -> List<Sentence> {
+  if voices.size < 2 { return [] }
+  count: List<Sentence> = ["The score has {voices.size} voices."]
+  count + uneven_voice_warnings(voices)
+}
+
 spec fn suits(tuning: Tuning, steps: [Step], found: [Interval], wish: Request) -> Bool {
   played = order.followed(steps, wish.reference)
   order.is_order(steps, wish.reference)
@@ -53,7 +60,7 @@ pub fn write(piece: Score, wish: Request) -> Report {
     any obstacle: Obstacle {
       is_the_obstacle(obstacle, found, wish.limit, pitch.class_of(wish.reference.key))
         and result.sentences
-          == uneven_voice_warnings(piece.voices)
+          == about_voices(piece.voices)
             + explanation.of_obstacle(obstacle, wish.limit, piece.spelling)
     }
   }
@@ -65,7 +72,7 @@ pub fn write(piece: Score, wish: Request) -> Report {
       any steps: List<Step> {
         suits(tuning, steps, found, wish)
           and result.sentences
-            == uneven_voice_warnings(piece.voices)
+            == about_voices(piece.voices)
               + explanation.of_tuning(found, tuning, wish.limit, piece.spelling)
               + instructions.tuning_order(steps, wish.reference, piece.spelling)
               + instructions.pitches(tuning, wish.reference, piece.spelling)
@@ -74,15 +81,15 @@ pub fn write(piece: Score, wish: Request) -> Report {
   }
 
   Request { limit, reference } = wish
-  warnings = uneven_voice_warnings(piece.voices)
+  opening = about_voices(piece.voices)
   found = weights.weigh(piece.sounds)
   tuning = solver.solve(found, limit, pitch.class_of(reference.key)) catch obstacle {
     reasons = explanation.of_obstacle(obstacle, limit, piece.spelling)
-    return Report { is_possible: false, sentences: warnings + reasons }
+    return Report { is_possible: false, sentences: opening + reasons }
   }
 
   steps = counts.steps_for(found, limit, tuning, reference)
-  sentences = warnings
+  sentences = opening
     + explanation.of_tuning(found, tuning, limit, piece.spelling)
     + instructions.tuning_order(steps, reference, piece.spelling)
     + instructions.pitches(tuning, reference, piece.spelling)

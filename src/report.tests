@@ -158,6 +158,9 @@ test "the steps suit a piece in several voices, as the explanation says" (
   set_time_limit(120s)
   session = tune(drawn.written(entries), F64(limit) / 1000.0, reference.fork())
   session.expect_pitches_as_said()
+  voices = drawn.voice_count(entries)
+  expect session.sentences.find("The score has {voices} voices.")
+    == if voices > 1 { 0 } else { none }
   heard = drawn.listen(entries)
   for (lower, upper), _ in heard { expect session.is_within_limit(lower, upper) }
   session.expect_explanation_as_said(heard)

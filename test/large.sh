@@ -16,4 +16,5 @@ awk 'BEGIN {
 
 "$PROGRAM" score --limit 15.7 > out
 [ "$(grep -c '^Step ' out)" = 12 ]
-head -n 1 out | grep -q 'within your limit of 15.7 cents'
+[ "$(head -n 1 out)" = 'The score has 4 voices.' ]
+sed -n 2p out | grep -q 'within your limit of 15.7 cents'

@@ -45,6 +45,13 @@ test "the 40 cents are measured from the reference" {
     == [0, 0, 0, 15_641, 0, 0, 31_282, 0, 0, -15_641, 0, 0]
 }
 
+test "the 40 cents don't decide a tie between tunings that keep them" {
+  // The fourth's 1.955 cents can't be halved, so either of its notes could take the odd thousandth.
+  // That's enough to change a pitch that she hears.
+  tuning = solve(intervals_in("Eb4 G#4 1, C4 C#4 A4 Bb4 1"), 22_000, 9)
+  expect tuning[3] == 978 and tuning[8] == -977
+}
+
 test "the longest durations don't overflow" {
   expect harshnesses("C2 C3 C4 E4 G#4 E5 G#5 72057594037927935", no_limit).size == 4
 }

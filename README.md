@@ -69,6 +69,7 @@ sizes are in thousandths of a cent.
 - No interval is past your limit in the chosen tuning. The search's starting point is checked on
   every run, and it's proved to stay within the limit from there.
 - No note of the chosen tuning is more than 40 cents from equal temperament at your reference.
+  Counting may add a twentieth of a cent, as below.
 - No other tuning that keeps your limit and the 40 cents, with the same reference, suits the piece
   better. Of those that suit it as well, none is nearer to equal temperament, by the sum of squares.
 - A request is called impossible only if no tuning keeps both. The suggested limit works with the 40
@@ -94,8 +95,9 @@ Only tested:
   test follows the printed steps as a tuner would, from any reference that's accepted. The program
   rounds each note to a thousandth of a cent and the test doesn't, so it allows a hundredth of a
   cent past the limit.
-- The wording, and the numbers that are worked out for it: the pitches in hertz, the harshest and
-  the typical interval, wide or narrow, the shares, and the circle's gap. Tests compare them with
-  the drawn score and with the tuning that the printed steps give. An interval's size is said to
-  the nearest tenth, so it can differ from what you set by up to 0.15 cents.
+- The wording, and the numbers that are worked out for it: the number of voices, the pitches in
+  hertz, the harshest and the typical interval, wide or narrow, the shares, and the circle's gap.
+  Tests compare them with the drawn score and with the tuning that the printed steps give. An
+  interval's size is said to the nearest tenth, so it can differ from what you set by up to 0.15
+  cents.
 - The exit codes, and that a run always finishes.

@@ -5,30 +5,41 @@ None.
 
 ## Rules that must always hold
 1. I set each of the twelve notes exactly once, from my reference or a note that I've already tuned.
-2. No interval in my score is harsher than my limit, unless I'm told that the request is impossible.
-3. I'm only told that it's impossible when no tuning keeps both my limit and the 40 cents of rule 7,
-   and the limit that I'm told to try works.
-4. No other tuning that keeps both suits the piece better, weighing each interval by how long it
+2. No interval in my score is harsher than the limit for its kind, unless I'm told that the request
+   is impossible.
+3. I'm only told that it's impossible when no tuning keeps all my limits and the 40 cents of rule 7,
+   and following the advice always gets me a tuning.
+4. No other tuning that keeps them all suits the piece better, weighing each interval by how long it
    sounds.
 5. If I count the beats that I'm told to, I get the tuning that was described, to a twentieth of a
-   cent for each note, and it's still within my limit.
+   cent for each note, and it's still within my limits.
 6. Everything that I'm told can be spoken. Nothing depends on visual layout.
 7. No note of my tuning is more than 40 cents from equal temperament at my reference, either way.
    Exactly 40 is allowed, counting may add its twentieth of a cent, and no option changes the 40.
 
 ## Other rules
-- Harshness is an interval's distance from pure, in cents, with one limit for every kind.
+- Harshness is an interval's distance from pure, in cents.
+- `--fifths`, `--major-thirds` and `--minor-thirds` each replace `--limit` for that interval and its
+  inversion, whether lower or higher. My limits are those that I gave, in that order, and then
+  `--limit`, which covers the "other intervals".
+- A bad value for one of those three is refused by the name of its intervals. A bad `--limit` is
+  always just "the limit". If several are bad, I hear of the first in the order above.
 - A second, a seventh or a tritone is pure at any size from its narrowest just ratio to its widest,
   and its harshness is the distance outside that span. It's weighed and limited like any other.
 - Spelling doesn't change an interval, so G sharp up to E flat is judged as a fifth.
-- The limit is exact, even where a count then needs decimals.
-- An impossible request gets the smallest limit that works with the 40 cents, rounded up to a tenth.
-  It gets no circle if that limit, in thousandths of a cent, is larger than the intervals alone
-  would need.
+- A limit is exact, even where a count then needs decimals.
+- With one limit, an impossible request gets the smallest that works with the 40 cents, rounded up
+  to a tenth. It gets no circle if that limit, in thousandths of a cent, is larger than the
+  intervals alone would need.
+- With several limits, even equal ones, it gets no circle. It gets each limit that would be enough
+  if it alone were raised, with the smallest tenth of a cent that works with the 40 cents.
+- If none is enough alone, my limits are settled in order. Each keeps my value if that can work,
+  with the earlier ones as settled and the later ones as large as need be, and otherwise gets the
+  smallest tenth that can. I only hear of those that change.
 - Octaves are pure, and a compound interval is judged as its simple one, so a tenth is a third.
 - A note that's doubled at the octave makes its own intervals, so they weigh more. One key that two
   voices hold counts once.
-- Notes that only follow one another make no interval, and the limit doesn't apply to them.
+- Notes that only follow one another make no interval, and no limit applies to them.
 - Where the score leaves a choice, notes stay as near to equal temperament as they can. A score with
   no intervals gets equal temperament, and one with no notes is refused.
 - With two voices or more, the first sentence says how many, before any warning, and even if the
@@ -48,5 +59,8 @@ None.
   decimals where rounding would make a later one that fast.
 - A step that can't be slow is given anyway, with a hint to count in fours.
 - The explanation calls an interval pure if it's within a twentieth of a cent. Its "typical"
-  interval is the root mean square, weighted by time. A size that's within the limit is never
-  rounded past it.
+  interval is the root mean square, weighted by time. An interval's size is never rounded past its
+  own limit, nor a typical size past my largest, even one that covers nothing in the piece.
+- With several limits, the explanation gives each in order, with the harshest interval that it
+  covers, or says that they're all pure or that the piece has none. A score with no intervals gets
+  no word about limits.

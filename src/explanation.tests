@@ -3,7 +3,8 @@ import ./solver
 
 fn explain(text: Str, limit: Limit) -> Text {
   found = intervals_in(text)
-  tuning = solver.solve(found, limit, 9) catch obstacle {
+  tuning = solver.solve(found, limit, 9) catch _ {
+    obstacle = feasibility.find_obstacle(found, limit, 9)
     return of_obstacle(obstacle, limit, Spelling.new()).join("\n")
   }
 

@@ -1,3 +1,4 @@
+import ./feasibility
 import ./samples { Chain, Dyad, intervals_in, intervals_of }
 import ./solver
 
@@ -38,7 +39,8 @@ test "the smallest limit and its cause are the model's" (
     return
   }
 
-  _ = solver.solve(found, 0, reference) catch obstacle {
+  _ = solver.solve(found, 0, reference) catch _ {
+    obstacle = feasibility.find_obstacle(found, 0, reference)
     smallest = obstacle.smallest_limit()
     expect model_is_possible(found, smallest, reference, 40_000)
     expect not model_is_possible(found, smallest - 1, reference, 40_000)

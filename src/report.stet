@@ -83,7 +83,8 @@ pub fn write(piece: Score, wish: Request) -> Report {
   Request { limit, reference } = wish
   opening = about_voices(piece.voices)
   found = weights.weigh(piece.sounds)
-  tuning = solver.solve(found, limit, pitch.class_of(reference.key)) catch obstacle {
+  tuning = solver.solve(found, limit, pitch.class_of(reference.key)) catch _ {
+    obstacle = feasibility.find_obstacle(found, limit, pitch.class_of(reference.key))
     reasons = explanation.of_obstacle(obstacle, limit, piece.spelling)
     return Report { is_possible: false, sentences: opening + reasons }
   }

@@ -162,18 +162,15 @@ fn search(intervals: [Interval], bounds: Bounds, reference: PitchClass, start: T
   best
 }
 
-// Returns the best tuning that's allowed, or fails with an Obstacle.
+pub data NoTuning {}
+
+// Returns the best tuning that's allowed, or fails with NoTuning.
 pub fn solve(intervals: [Interval], limit: Limit, reference: PitchClass) -> Tuning {
   claim if succeeds { is_allowed(intervals, result, limit, reference) }
   claim if succeeds { is_best(intervals, limit, reference, result) }
   claim if fails { not leeway.is_possible(intervals, limit, reference) }
-  claim if fails obstacle {
-    feasibility.is_the_obstacle(obstacle, intervals, limit, reference)
-  }
 
-  some_tuning = feasibility.any_tuning(intervals, limit) catch _ {
-    fail feasibility.find_obstacle(intervals, limit, reference)
-  }
+  some_tuning = feasibility.any_tuning(intervals, limit) catch _ { fail NoTuning {} }
 
   // Tunings can tie in both parts of the cost, and then the search's path decides. It goes without
   // the leeway first, so that the leeway never changes a tuning that keeps it anyway.
@@ -181,7 +178,6 @@ pub fn solve(intervals: [Interval], limit: Limit, reference: PitchClass) -> Tuni
   free = search(intervals, Bounds { limit, keeps_leeway: false }, reference, start)
   if leeway.holds(free) { return free }
 
-  highest = leeway.highest_tuning(intervals, limit, reference)
-    else fail feasibility.find_obstacle(intervals, limit, reference)
+  highest = leeway.highest_tuning(intervals, limit, reference) else fail NoTuning {}
   search(intervals, Bounds { limit, keeps_leeway: true }, reference, highest)
 }

@@ -37,7 +37,9 @@ test "a note may be exactly 40 cents away, on either side" {
   found = intervals_in(three_minor_thirds)
   expect solve(found, each(2_308, no_limit), 9)[6] == 40_000
   expect solve(found, each(2_308, no_limit), 6)[9] == -40_000
-  expect solve(found, 2_307, each(9, 6)) fails :leeway(2_308)
+  reference = each(9, 6)
+  expect solve(found, 2_307, reference) fails NoTuning {}
+  expect feasibility.find_obstacle(found, 2_307, reference) == :leeway(2_308)
 }
 
 test "the 40 cents are measured from the reference" {

@@ -1,9 +1,9 @@
 // Rounds the beats of a tuning order to counts that are easy to follow.
 //
-// A rounded count leaves its note a little off, which could take an interval past the limit, or
+// A rounded count leaves its note a little off, which could take an interval past its limit, or
 // make a later count too fast. So a count keeps its tenths or hundredths where a whole number won't
 // do.
-import ./intervals { Interval, Limit, Tuning, cent, equal_temperament, is_within, meets_limit }
+import ./intervals { Interval, Limits, Tuning, cent, equal_temperament, is_within, meets_limits }
 import ./order { Comparison, Reference, Step, beat, followed, is_order }
 
 // How far a note may land from the tuning that's described.
@@ -30,28 +30,28 @@ fn is_faithful(
   steps: [Step],
   exact: [Step],
   found: [Interval],
-  limit: Limit,
+  limits: Limits,
   tuning: Tuning,
   reference: Reference,
 ) -> Bool {
   played = followed(steps, reference)
-  is_within(found, played, limit)
+  is_within(found, played, limits)
     and every note in 0..12 { (played[note] - tuning[note]).abs() <= max_drift }
     and every at, step in steps { exact[at].is_fast() or not step.is_fast() }
 }
 
-// Returns the steps for a tuning that's within the limit.
+// Returns the steps for a tuning that's within the limits.
 pub fn steps_for(
   found: [Interval],
-  limit: Limit,
+  limits: Limits,
   tuning: Tuning,
   reference: Reference,
 ) -> List<Step> {
-  proved require meets_limit(found, tuning, limit)
+  proved require meets_limits(found, tuning, limits)
   claim is_order(result, reference)
 
-  // What she plays is within her limit, and a twentieth of a cent from what she's told.
-  claim meets_limit(found, followed(result, reference), limit)
+  // What she plays is within her limits, and a twentieth of a cent from what she's told.
+  claim meets_limits(found, followed(result, reference), limits)
   claim every note in 0..12 {
     -50 <= followed(result, reference)[note] - tuning[note] <= 50
   }
@@ -63,7 +63,7 @@ pub fn steps_for(
   if followed(exact, reference) != tuning { panic("hundredths of a beat place every note") }
 
   whole = recount(exact, [beat; 12], tuning, reference)
-  if is_faithful(whole, exact, found, limit, tuning, reference) { return whole }
+  if is_faithful(whole, exact, found, limits, tuning, reference) { return whole }
 
   var best = copy exact, units = [1; 12]
   for at in 1..12 {
@@ -71,7 +71,7 @@ pub fn steps_for(
       var coarser = units
       coarser[at] = unit
       candidate = recount(exact, coarser, tuning, reference)
-      if is_faithful(candidate, exact, found, limit, tuning, reference) {
+      if is_faithful(candidate, exact, found, limits, tuning, reference) {
         best = candidate
         units = coarser
         break

@@ -5,7 +5,7 @@ import ./tuner
 const a440 = Reference { key: 57, hertz: 440.0 }
 
 test "equal temperament has the beats in a piano tuner's table" {
-  steps = steps_for([], 0, equal_temperament, a440)
+  steps = steps_for([], Limits.single(0), equal_temperament, a440)
   expect steps[0] == Step { note: 9, against: none }
 
   // A3 to E4 is narrow by 0.74 beats a second, and A3 to D4 is wide by 0.99.
@@ -15,9 +15,10 @@ test "equal temperament has the beats in a piano tuner's table" {
   expect steps[2] == Step { note: 2, against: fourth }
 }
 
-fn counts_with_decimals(text: Str, limit: Limit) -> Int {
+fn counts_with_decimals(text: Str, limit: intervals.Limit) -> Int {
   found = intervals_in(text)
-  steps = steps_for(found, limit, solver.solve(found, limit, 9), a440)
+  limits = Limits.single(limit)
+  steps = steps_for(found, limits, solver.solve(found, limits, 9), a440)
   steps.count(step => step.against is some(against) and against.beats % beat != 0)
 }
 
@@ -39,7 +40,8 @@ test "hundredths of a beat place a note at a very low pitch" {
 }
 
 fn fastest_count(tuning: Tuning, reference: Reference) -> F64 {
-  speeds = steps_for([], 0, tuning, reference).filter_map(step => step.against?.beats.abs())
+  speeds =
+    steps_for([], Limits.single(0), tuning, reference).filter_map(step => step.against?.beats.abs())
   F64(speeds.max() else panic("there are twelve steps")) / 100.0
 }
 

@@ -1,6 +1,6 @@
 // Explains how a tuning suits the piece, or why there's none.
 import ./feasibility { Conflict, Obstacle }
-import ./intervals { Interval, Limit, Tuning, in_cents, round_to_tenth, weighted_squares }
+import ./intervals { Interval, Limit, Limits, Tuning, in_cents, round_to_tenth, weighted_squares }
 import ./leeway
 import ./pitch { Spelling }
 import ./speech { Sentence }
@@ -45,7 +45,7 @@ pub fn of_tuning(
   spelling: Spelling,
 ) -> List<Sentence> {
   // She's never told that the limit is met unless it is.
-  proved require intervals.meets_limit(found, tuning, limit)
+  proved require intervals.meets_limits(found, tuning, Limits.single(limit))
 
   harshest = found.max_by(interval => interval.harshness(tuning))
     else return ["No notes sound together, apart from any octaves, so this is equal temperament."]

@@ -3,7 +3,7 @@ import ./solver
 
 fn explain(text: Str, limit: Limit) -> Text {
   found = intervals_in(text)
-  tuning = solver.solve(found, limit, 9) catch _ {
+  tuning = solver.solve(found, Limits.single(limit), 9) catch _ {
     obstacle = feasibility.find_obstacle(found, limit, 9)
     return of_obstacle(obstacle, limit, Spelling.new()).join("\n")
   }
@@ -46,7 +46,7 @@ test "a limit that would take a note past 40 cents gets three sentences, and no 
 
 test "a circle isn't given if the 40 cents need a larger limit than it does" {
   text = "C#4 F4 1, Eb4 Bb4 1, C4 Eb4 1, Bb4 C#5 1, C#4 E4 1, F4 C5 1, A4 C5 1"
-  expect feasibility.any_tuning(intervals_in(text), 2_000) fails Conflict { .. }
+  expect feasibility.any_tuning(intervals_in(text), Limits.single(2_000)) fails Conflict { .. }
   expect explain(text, 2_000) == """
     This request is impossible.
     No tuning keeps every interval in the piece within your limit of 2 cents from pure, and every note within 40 cents of equal temperament.

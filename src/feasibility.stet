@@ -1,9 +1,9 @@
-// Finds some tuning within the limit, or the reason that there's none.
+// Finds some tuning within the limits, or the reason that there's none.
 //
 // Each interval bounds the difference between two notes. Such bounds can all be met unless their
 // graph has a negative cycle, and the costs of its shortest paths then meet them.
 import graph
-import ./intervals { Interval, Limit, Tuning, equal_temperament, is_within, meets_limit }
+import ./intervals { Interval, Limit, Limits, Tuning, equal_temperament, is_within, meets_limits }
 import ./leeway
 import ./pitch { PitchClass }
 
@@ -35,19 +35,19 @@ fn is_chain(links: [Link], intervals: [Interval]) -> Bool {
 }
 
 // The circle is made of these intervals, and its gap is too large for them to share.
-pub fn Conflict.rules_out(self, intervals: [Interval], limit: Limit) -> Bool {
+pub fn Conflict.rules_out(self, intervals: [Interval], limits: Limits) -> Bool {
   is_chain(@circle, intervals)
     and @circle[@circle.size - 1].end() == @circle[0].start()
-    and @gap() > limit * @circle.size
+    and @gap() > @circle.sum(link => link.interval.limit(limits))
 }
 
 // Returns each note's cost from the nearest note, or fails with a negative cycle.
-fn shortest_paths(intervals: [Interval], limit: Limit) -> Tuning {
+fn shortest_paths(intervals: [Interval], limits: Limits) -> Tuning {
   links = intervals.map(interval => Link { interval, is_upward: true })
     + intervals.map(interval => Link { interval, is_upward: false })
   network = graph.Network.from_edges(12, links.map(link => (Int(link.start()), Int(link.end()))))
     else panic("every link joins two of the twelve notes")
-  costs = links.map(link => i32(link.max_rise() + limit))
+  costs = links.map(link => i32(link.max_rise() + link.interval.limit(limits)))
   paths = network.bellman_ford(List.filled_by(12, note => note), costs) catch cycle {
     fail Conflict { circle: cycle.edges.map(edge => links[edge]) }
   }
@@ -60,42 +60,42 @@ fn shortest_paths(intervals: [Interval], limit: Limit) -> Tuning {
   tuning
 }
 
-// Returns a tuning that's within the limit, or fails with a Conflict.
-pub fn any_tuning(intervals: [Interval], limit: Limit) -> Tuning {
-  claim if succeeds { meets_limit(intervals, result, limit) }
+// Returns a tuning that's within the limits, or fails with a Conflict.
+pub fn any_tuning(intervals: [Interval], limits: Limits) -> Tuning {
+  claim if succeeds { meets_limits(intervals, result, limits) }
   claim if fails {
-    every tuning: Tuning { not meets_limit(intervals, tuning, limit) }
+    every tuning: Tuning { not meets_limits(intervals, tuning, limits) }
   }
 
-  claim if fails conflict { conflict.rules_out(intervals, limit) }
+  claim if fails conflict { conflict.rules_out(intervals, limits) }
 
-  found = shortest_paths(intervals, limit) catch conflict {
-    if not conflict.rules_out(intervals, limit) { panic("a negative cycle is a conflict") }
-    proof no_tuning_past(conflict, intervals, limit)
+  found = shortest_paths(intervals, limits) catch conflict {
+    if not conflict.rules_out(intervals, limits) { panic("a negative cycle is a conflict") }
+    proof no_tuning_past(conflict, intervals, limits)
     fail conflict
   }
 
-  if not is_within(intervals, found, limit) { panic("shortest paths meet every bound") }
+  if not is_within(intervals, found, limits) { panic("shortest paths meet every bound") }
   found
 }
 
-proof fn no_tuning_past(conflict: Conflict, intervals: [Interval], limit: Limit) {
-  require conflict.rules_out(intervals, limit)
-  claim every tuning: Tuning { not meets_limit(intervals, tuning, limit) } by {
-    if meets_limit(intervals, tuning, limit) {
-      rises_add_up(conflict.circle, intervals, tuning, limit)
+proof fn no_tuning_past(conflict: Conflict, intervals: [Interval], limits: Limits) {
+  require conflict.rules_out(intervals, limits)
+  claim every tuning: Tuning { not meets_limits(intervals, tuning, limits) } by {
+    if meets_limits(intervals, tuning, limits) {
+      rises_add_up(conflict.circle, intervals, tuning, limits)
     }
   }
 }
 
-// Within the limit, a chain's last note rises above its first by no more than its links allow.
-proof fn rises_add_up(chain: [Link], intervals: [Interval], tuning: Tuning, limit: Limit) {
-  require chain.size > 0, is_chain(chain, intervals), meets_limit(intervals, tuning, limit)
+// Within the limits, a chain's last note rises above its first by no more than its links allow.
+proof fn rises_add_up(chain: [Link], intervals: [Interval], tuning: Tuning, limits: Limits) {
+  require chain.size > 0, is_chain(chain, intervals), meets_limits(intervals, tuning, limits)
   claim tuning[chain[chain.size - 1].end()] - tuning[chain[0].start()]
-    <= chain.sum(link => link.max_rise()) + limit * chain.size
+    <= chain.sum(link => link.max_rise()) + chain.sum(link => link.interval.limit(limits))
 
   if chain.size > 1 {
-    rises_add_up(chain[..chain.size - 1], intervals, tuning, limit)
+    rises_add_up(chain[..chain.size - 1], intervals, tuning, limits)
   }
 }
 
@@ -104,26 +104,29 @@ pub fn Conflict.smallest_limit(self) -> Limit { @gap().ceil_div(@circle.size) }
 
 // Raises the limit until no conflict is left. The last one sets the smallest limit for the score.
 pub fn worst_conflict(intervals: [Interval], limit: Limit, take first: Conflict) -> Conflict {
-  proved require first.rules_out(intervals, limit)
-  claim result.rules_out(intervals, limit)
+  proved require first.rules_out(intervals, Limits.single(limit))
+  claim result.rules_out(intervals, Limits.single(limit))
 
   // The limit that's suggested can be met, and no smaller one can.
-  claim any tuning: Tuning { meets_limit(intervals, tuning, result.smallest_limit()) }
+  claim any tuning: Tuning {
+    meets_limits(intervals, tuning, Limits.single(result.smallest_limit()))
+  }
+
   claim every smaller in 0..result.smallest_limit() {
-    every tuning: Tuning { not meets_limit(intervals, tuning, smaller) }
+    every tuning: Tuning { not meets_limits(intervals, tuning, Limits.single(smaller)) }
   }
 
   var worst = first
   loop {
-    _ = any_tuning(intervals, worst.smallest_limit()) catch conflict {
+    _ = any_tuning(intervals, Limits.single(worst.smallest_limit())) catch conflict {
       worst = conflict
       continue
     }
 
     prove every smaller in 0..worst.smallest_limit() {
-      every tuning: Tuning { not meets_limit(intervals, tuning, smaller) }
+      every tuning: Tuning { not meets_limits(intervals, tuning, Limits.single(smaller)) }
     } by {
-      no_tuning_past(worst, intervals, smaller)
+      no_tuning_past(worst, intervals, Limits.single(smaller))
     }
 
     return worst
@@ -156,21 +159,26 @@ pub spec fn is_the_obstacle(
 ) -> Bool {
   obstacle.smallest_limit() > limit
     and leeway.is_smallest_limit(intervals, obstacle.smallest_limit(), reference)
-    and leeway.is_possible(intervals, obstacle.suggested_limit(), reference)
+    and leeway.is_possible(intervals, Limits.single(obstacle.suggested_limit()), reference)
     and match obstacle {
-      :circle(worst) => worst.rules_out(intervals, limit)
-      :leeway(smallest) => any tuning: Tuning { meets_limit(intervals, tuning, smallest - 1) }
+      :circle(worst) => worst.rules_out(intervals, Limits.single(limit))
+      :leeway(smallest) => any tuning: Tuning {
+        meets_limits(intervals, tuning, Limits.single(smallest - 1))
+      }
     }
 }
 
 pub fn find_obstacle(intervals: [Interval], limit: Limit, reference: PitchClass) -> Obstacle {
-  proved require not leeway.is_possible(intervals, limit, reference)
+  proved require not leeway.is_possible(intervals, Limits.single(limit), reference)
   claim is_the_obstacle(result, intervals, limit, reference)
 
-  _ = any_tuning(intervals, limit) catch conflict {
+  _ = any_tuning(intervals, Limits.single(limit)) catch conflict {
     worst = worst_conflict(intervals, limit, conflict)
     needed = worst.smallest_limit()
-    if leeway.highest_tuning(intervals, needed, reference) is not none { return :circle(worst) }
+    if leeway.highest_tuning(intervals, Limits.single(needed), reference) is not none {
+      return :circle(worst)
+    }
+
     return :leeway(leeway.smallest_limit(intervals, needed, reference))
   }
 

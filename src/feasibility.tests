@@ -1,7 +1,7 @@
 import ./samples { Dyad, SmallLimit, intervals_in, intervals_of }
 
 fn smallest_limit(intervals: [Interval]) -> Limit {
-  _ = any_tuning(intervals, 0) catch conflict {
+  _ = any_tuning(intervals, Limits.single(0)) catch conflict {
     return worst_conflict(intervals, 0, conflict).smallest_limit()
   }
 
@@ -22,7 +22,9 @@ test "a tuning is found from the smallest limit up, and never below" (
 ) {
   found = intervals_of(dyads)
   smallest = smallest_limit(found)
-  expect any_tuning(found, smallest) succeeds
-  expect any_tuning(found, smallest + extra * 1000) succeeds
-  if smallest > 0 { expect any_tuning(found, smallest - 1) fails Conflict { .. } }
+  expect any_tuning(found, Limits.single(smallest)) succeeds
+  expect any_tuning(found, Limits.single(smallest + extra * 1000)) succeeds
+  if smallest > 0 {
+    expect any_tuning(found, Limits.single(smallest - 1)) fails Conflict { .. }
+  }
 }

@@ -32,9 +32,18 @@ test "harshness is the distance from the just ratios, for every pair of notes" {
 
 test "an interval may reach the limit, but not pass it" {
   third = [Interval { lower: 0, upper: 4, time: 2 }]
-  expect is_within(third, equal_temperament, 13_686)
-  expect not is_within(third, equal_temperament, 13_685)
+  expect is_within(third, equal_temperament, Limits.single(13_686))
+  expect not is_within(third, equal_temperament, Limits.single(13_685))
   expect weighted_squares(third, equal_temperament) == 2 * 13_686 * 13_686
+}
+
+test "a limit of its own replaces the other one, whether it's lower or higher" {
+  limits = Limits { fifths: 1, major_thirds: 4, minor_thirds: 3, others: 2 }
+  lower = each(0..12)
+  rising = List.filled_by(11, at => Interval { lower, upper: (lower + at + 1) % 12, time: 1 })
+  expect rising.map(interval => interval.limit(limits)) == [2, 2, 3, 4, 1, 2, 1, 4, 3, 2, 2]
+  expect rising.map(interval => interval.limit(Limits { major_thirds: 4, others: 2 }))
+    == [2, 2, 2, 4, 2, 2, 2, 4, 2, 2, 2]
 }
 
 test round_to_tenth {

@@ -1,5 +1,5 @@
 // Keeps each note within its leeway, which is 40 cents either side of equal temperament.
-import ./intervals { Interval, Limit, Tuning, cent, is_allowed, is_near_equal, octave }
+import ./intervals { Interval, Limit, Limits, Tuning, cent, is_allowed, is_near_equal, octave }
 import ./pitch { PitchClass }
 
 // Any further would spoil the melody, and could break a string.
@@ -11,53 +11,59 @@ pub fn holds(tuning: Tuning) -> Bool {
   tuning.all(offset => -max_offset <= offset <= max_offset)
 }
 
-pub spec fn is_possible(intervals: [Interval], limit: Limit, reference: PitchClass) -> Bool {
-  any tuning: Tuning { is_allowed(intervals, tuning, limit, reference) }
+pub spec fn is_possible(intervals: [Interval], limits: Limits, reference: PitchClass) -> Bool {
+  any tuning: Tuning { is_allowed(intervals, tuning, limits, reference) }
 }
 
-// Starts each note as high as it may be, and lowers it only as far as the limit forces. So if one
+// Starts each note as high as it may be, and lowers it only as far as the limits force. So if one
 // falls out of its leeway, or the reference falls at all, no tuning is allowed.
 //
-// A circle that can't meet the limit would sink slowly, so callers rule those out first.
-pub fn highest_tuning(intervals: [Interval], limit: Limit, reference: PitchClass) -> Tuning? {
-  claim if result is some(tuning) { is_allowed(intervals, tuning, limit, reference) }
-  claim if result is none { not is_possible(intervals, limit, reference) }
+// A circle that can't meet the limits would sink slowly, so callers rule those out first.
+pub fn highest_tuning(intervals: [Interval], limits: Limits, reference: PitchClass) -> Tuning? {
+  claim if result is some(tuning) { is_allowed(intervals, tuning, limits, reference) }
+  claim if result is none { not is_possible(intervals, limits, reference) }
 
   var highest: Tuning = [max_offset; 12]
   highest[reference] = 0
   while highest[reference] == 0 and holds(highest) {
     invariant highest[reference] <= 0 and every note in 0..12 { highest[note] <= max_offset }
     invariant every other: Tuning {
-      if is_allowed(intervals, other, limit, reference) {
+      if is_allowed(intervals, other, limits, reference) {
         every note in 0..12 { other[note] <= highest[note] }
       }
     }
 
-    harsh =
-      intervals.first_where(interval => interval.harshness(highest) > limit) else return highest
+    harsh = intervals.first_where(interval => interval.harshness(highest) > interval.limit(limits))
+      else return highest
     too_high = if harsh.is_wide(highest) { harsh.upper } else { harsh.lower }
-    highest[too_high] -= harsh.harshness(highest) - limit
+    highest[too_high] -= harsh.harshness(highest) - harsh.limit(limits)
   }
 
   none
 }
 
 pub spec fn is_smallest_limit(intervals: [Interval], limit: Limit, reference: PitchClass) -> Bool {
-  is_possible(intervals, limit, reference)
-    and every smaller in 0..limit { not is_possible(intervals, smaller, reference) }
+  is_possible(intervals, Limits.single(limit), reference) and every smaller in 0..limit {
+    not is_possible(intervals, Limits.single(smaller), reference)
+  }
 }
 
 // Searches by halves for the smallest limit that works with the leeway.
 pub fn smallest_limit(intervals: [Interval], too_small: Limit, reference: PitchClass) -> Limit {
-  proved require not is_possible(intervals, too_small, reference)
+  proved require not is_possible(intervals, Limits.single(too_small), reference)
   claim is_smallest_limit(intervals, result, reference) and result > too_small
 
   var low = too_small, high: Limit = octave
   while high - low > 1 {
-    invariant not is_possible(intervals, low, reference) and is_possible(intervals, high, reference)
+    invariant not is_possible(intervals, Limits.single(low), reference)
+      and is_possible(intervals, Limits.single(high), reference)
 
     middle = (low + high) / 2
-    if highest_tuning(intervals, middle, reference) is none { low = middle } else { high = middle }
+    if highest_tuning(intervals, Limits.single(middle), reference) is none {
+      low = middle
+    } else {
+      high = middle
+    }
   }
 
   high

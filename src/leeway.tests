@@ -35,11 +35,11 @@ test "the smallest limit and its cause are the model's" (
 ) {
   found = intervals_in(chain.written()) + intervals_of(others[..each(0..=3)])
   if model_is_possible(found, 0, reference, 40_000) {
-    expect highest_tuning(found, 0, reference) is not none
+    expect highest_tuning(found, Limits.single(0), reference) is not none
     return
   }
 
-  _ = solver.solve(found, 0, reference) catch _ {
+  _ = solver.solve(found, Limits.single(0), reference) catch _ {
     obstacle = feasibility.find_obstacle(found, 0, reference)
     smallest = obstacle.smallest_limit()
     expect model_is_possible(found, smallest, reference, 40_000)

@@ -3,7 +3,7 @@ import ./counts
 import ./explanation
 import ./feasibility { Obstacle, is_the_obstacle }
 import ./instructions
-import ./intervals { Interval, Limit, Tuning, is_allowed, meets_limit }
+import ./intervals { Interval, Tuning, is_allowed, meets_limits }
 import ./order { Step }
 import ./pitch
 import ./request { Request }
@@ -38,9 +38,9 @@ fn about_voices(voices: [Voice]) -> List<Sentence> {
 spec fn suits(tuning: Tuning, steps: [Step], found: [Interval], wish: Request) -> Bool {
   played = order.followed(steps, wish.reference)
   order.is_order(steps, wish.reference)
-    and is_allowed(found, tuning, wish.limit, pitch.class_of(wish.reference.key))
-    and solver.is_best(found, wish.limit, pitch.class_of(wish.reference.key), tuning)
-    and meets_limit(found, played, wish.limit)
+    and is_allowed(found, tuning, wish.limits, pitch.class_of(wish.reference.key))
+    and solver.is_best(found, wish.limits, pitch.class_of(wish.reference.key), tuning)
+    and meets_limits(found, played, wish.limits)
     and every note in 0..12 { -50 <= played[note] - tuning[note] <= 50 }
     and (order.has_no_slow_order(tuning, wish.reference) or not steps.any(step => step.is_fast()))
 }
@@ -50,7 +50,7 @@ pub fn write(piece: Score, wish: Request) -> Report {
   claim if not result.is_possible {
     found = weights.weigh(piece.sounds)
     every tuning: Tuning {
-      not is_allowed(found, tuning, wish.limit, pitch.class_of(wish.reference.key))
+      not is_allowed(found, tuning, wish.limits, pitch.class_of(wish.reference.key))
     }
   }
 
@@ -58,10 +58,10 @@ pub fn write(piece: Score, wish: Request) -> Report {
   claim if not result.is_possible {
     found = weights.weigh(piece.sounds)
     any obstacle: Obstacle {
-      is_the_obstacle(obstacle, found, wish.limit, pitch.class_of(wish.reference.key))
+      is_the_obstacle(obstacle, found, wish.limits.others, pitch.class_of(wish.reference.key))
         and result.sentences
           == about_voices(piece.voices)
-            + explanation.of_obstacle(obstacle, wish.limit, piece.spelling)
+            + explanation.of_obstacle(obstacle, wish.limits.others, piece.spelling)
     }
   }
 
@@ -73,25 +73,25 @@ pub fn write(piece: Score, wish: Request) -> Report {
         suits(tuning, steps, found, wish)
           and result.sentences
             == about_voices(piece.voices)
-              + explanation.of_tuning(found, tuning, wish.limit, piece.spelling)
+              + explanation.of_tuning(found, tuning, wish.limits.others, piece.spelling)
               + instructions.tuning_order(steps, wish.reference, piece.spelling)
               + instructions.pitches(tuning, wish.reference, piece.spelling)
       }
     }
   }
 
-  Request { limit, reference } = wish
+  Request { limits, reference } = wish
   opening = about_voices(piece.voices)
   found = weights.weigh(piece.sounds)
-  tuning = solver.solve(found, limit, pitch.class_of(reference.key)) catch _ {
-    obstacle = feasibility.find_obstacle(found, limit, pitch.class_of(reference.key))
-    reasons = explanation.of_obstacle(obstacle, limit, piece.spelling)
+  tuning = solver.solve(found, limits, pitch.class_of(reference.key)) catch _ {
+    obstacle = feasibility.find_obstacle(found, limits.others, pitch.class_of(reference.key))
+    reasons = explanation.of_obstacle(obstacle, limits.others, piece.spelling)
     return Report { is_possible: false, sentences: opening + reasons }
   }
 
-  steps = counts.steps_for(found, limit, tuning, reference)
+  steps = counts.steps_for(found, limits, tuning, reference)
   sentences = opening
-    + explanation.of_tuning(found, tuning, limit, piece.spelling)
+    + explanation.of_tuning(found, tuning, limits.others, piece.spelling)
     + instructions.tuning_order(steps, reference, piece.spelling)
     + instructions.pitches(tuning, reference, piece.spelling)
   Report { is_possible: true, sentences }

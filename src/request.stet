@@ -1,10 +1,10 @@
-// What the player asks for, apart from the score: her harshness limit and her reference pitch.
-import ./intervals { Cents, Limit }
+// What the player asks for, apart from the score: her harshness limits and her reference pitch.
+import ./intervals { Cents, Limit, Limits }
 import ./order { Reference }
 import ./pitch { KeyNumber }
 import ./speech { Sentence }
 
-pub data Request { limit: Limit, reference: Reference }
+pub data Request { limits: Limits, reference: Reference }
 pub data RequestError { message: Sentence }
 
 // This just allows a Pythagorean third, which is the harshest in most well temperaments.
@@ -45,7 +45,7 @@ pub fn parse(limit_text: Str?, note_text: Str?, hertz_text: Str?) -> Request {
   }
 
   Request {
-    limit,
+    limits: Limits.single(limit),
     reference: Reference { key: note.key, hertz: parse_hertz(hertz_text, note.key) },
   }
 }

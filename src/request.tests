@@ -1,11 +1,11 @@
 test "the defaults are 22 cents and baroque pitch" {
   expect parse(none, none, none)
-    == Request { limit: 22_000, reference: Reference { key: 57, hertz: 415.0 } }
+    == Request { limits: Limits.single(22_000), reference: Reference { key: 57, hertz: 415.0 } }
 }
 
 test "she can choose her own limit and fork" {
   expect parse("5.38", "C5", "523.3")
-    == Request { limit: 5_380, reference: Reference { key: 60, hertz: 523.3 } }
+    == Request { limits: Limits.single(5_380), reference: Reference { key: 60, hertz: 523.3 } }
 }
 
 test "a limit is a number of cents" {

@@ -1,6 +1,6 @@
 // Intervals for the tests of several modules.
 import ./drawn { written_key }
-import ./intervals { Interval }
+import ./intervals { Interval, Limits }
 import ./pitch { PitchClass }
 import ./score
 import ./weights
@@ -25,6 +25,29 @@ pub fn intervals_in(text: Str) -> List<Interval> { weights.weigh(score.parse(tex
 
 // Equal temperament meets any limit from 15.641 cents, so these are on both sides of possible.
 pub type SmallLimit = Int where 0 <= it <= 20
+
+pub data DrawnLimits { own: [SmallLimit?; 3], others: SmallLimit }
+
+pub fn DrawnLimits.limits(self) -> Limits {
+  Limits {
+    fifths: @own[0].map(cents => cents * 1000),
+    major_thirds: @own[1].map(cents => cents * 1000),
+    minor_thirds: @own[2].map(cents => cents * 1000),
+    others: @others * 1000,
+  }
+}
+
+// The limit for an interval, worked out without the program's table.
+pub fn model_limit(interval: Interval, limits: Limits) -> Int {
+  own = match (interval.upper - interval.lower).abs() {
+    5 | 7 => limits.fifths
+    4 | 8 => limits.major_thirds
+    3 | 9 => limits.minor_thirds
+    else => none
+  }
+
+  own else limits.others
+}
 
 pub type Semitones = Int where 1 <= it < 12
 pub data Dyad { lower: PitchClass, semitones: Semitones, extra_time: u8 }

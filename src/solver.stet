@@ -9,7 +9,7 @@ part optimality
 
 import ./feasibility
 import ./intervals {
-  Interval, Limit, Tuning, distance_outside, is_allowed, is_near_equal, is_within, meets_limit,
+  Interval, Limits, Tuning, distance_outside, is_allowed, is_near_equal, is_within, meets_limits,
   squared, strain, weighted_squares,
 }
 import ./leeway
@@ -29,20 +29,20 @@ spec fn is_no_worse(intervals: [Interval], one: Tuning, other: Tuning) -> Bool {
 // No tuning that's allowed suits the piece better, or as well and nearer to equal temperament.
 pub spec fn is_best(
   intervals: [Interval],
-  limit: Limit,
+  limits: Limits,
   reference: PitchClass,
   tuning: Tuning,
 ) -> Bool {
   every other: Tuning {
-    if is_allowed(intervals, other, limit, reference) { is_no_worse(intervals, tuning, other) }
+    if is_allowed(intervals, other, limits, reference) { is_no_worse(intervals, tuning, other) }
   }
 }
 
 // What one search has to stay within.
-data Bounds { limit: Limit, keeps_leeway: Bool }
+data Bounds { limits: Limits, keeps_leeway: Bool }
 
 spec fn meets(intervals: [Interval], tuning: Tuning, bounds: Bounds) -> Bool {
-  meets_limit(intervals, tuning, bounds.limit)
+  meets_limits(intervals, tuning, bounds.limits)
     and (not bounds.keeps_leeway or is_near_equal(tuning))
 }
 
@@ -127,7 +127,7 @@ fn improved(
     for signed_step in [step, -step] {
       candidate = moved(best, group, signed_step)
       proof only_one_move(intervals, bounds, best, candidate, group, signed_step)
-      if not is_within(intervals, candidate, bounds.limit) { continue }
+      if not is_within(intervals, candidate, bounds.limits) { continue }
       if bounds.keeps_leeway and not leeway.holds(candidate) { continue }
       candidate_cost = cost(intervals, candidate)
       if candidate_cost < best_cost {
@@ -165,19 +165,19 @@ fn search(intervals: [Interval], bounds: Bounds, reference: PitchClass, start: T
 pub data NoTuning {}
 
 // Returns the best tuning that's allowed, or fails with NoTuning.
-pub fn solve(intervals: [Interval], limit: Limit, reference: PitchClass) -> Tuning {
-  claim if succeeds { is_allowed(intervals, result, limit, reference) }
-  claim if succeeds { is_best(intervals, limit, reference, result) }
-  claim if fails { not leeway.is_possible(intervals, limit, reference) }
+pub fn solve(intervals: [Interval], limits: Limits, reference: PitchClass) -> Tuning {
+  claim if succeeds { is_allowed(intervals, result, limits, reference) }
+  claim if succeeds { is_best(intervals, limits, reference, result) }
+  claim if fails { not leeway.is_possible(intervals, limits, reference) }
 
-  some_tuning = feasibility.any_tuning(intervals, limit) catch _ { fail NoTuning {} }
+  some_tuning = feasibility.any_tuning(intervals, limits) catch _ { fail NoTuning {} }
 
   // Tunings can tie in both parts of the cost, and then the search's path decides. It goes without
   // the leeway first, so that the leeway never changes a tuning that keeps it anyway.
   start = relative_to(reference, some_tuning)
-  free = search(intervals, Bounds { limit, keeps_leeway: false }, reference, start)
+  free = search(intervals, Bounds { limits, keeps_leeway: false }, reference, start)
   if leeway.holds(free) { return free }
 
-  highest = leeway.highest_tuning(intervals, limit, reference) else fail NoTuning {}
-  search(intervals, Bounds { limit, keeps_leeway: true }, reference, highest)
+  highest = leeway.highest_tuning(intervals, limits, reference) else fail NoTuning {}
+  search(intervals, Bounds { limits, keeps_leeway: true }, reference, highest)
 }

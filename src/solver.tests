@@ -1,10 +1,12 @@
-import ./samples { Chain, Dyad, SmallLimit, intervals_in, intervals_of, three_minor_thirds }
+import ./samples {
+  Chain, DrawnLimits, Dyad, SmallLimit, intervals_in, intervals_of, three_minor_thirds,
+}
 
-const no_limit = 1_200_000
+const no_limit = Limits.single(1_200_000)
 
-fn harshnesses(text: Str, limit: Limit) -> List<Int> {
+fn harshnesses(text: Str, limits: Limits) -> List<Int> {
   found = intervals_in(text)
-  tuning = solve(found, limit, 9)
+  tuning = solve(found, limits, 9)
   found.map(interval => interval.harshness(tuning))
 }
 
@@ -24,7 +26,15 @@ test "a very long third gives quarter-comma meantone" {
 }
 
 test "the limit holds however little an interval weighs" {
-  expect harshnesses(long_third, 5_000) == [1_506, 5_000, 5_000, 5_000, 5_000]
+  expect harshnesses(long_third, Limits.single(5_000)) == [1_506, 5_000, 5_000, 5_000, 5_000]
+}
+
+test "fifths keep a limit of their own, whether it's lower or higher" {
+  expect harshnesses(long_third, Limits { fifths: 2_000, others: 22_000 })
+    == [13_506, 2_000, 2_000, 2_000, 2_000]
+  expect harshnesses(long_third, Limits { fifths: 5_000, others: 1_506 })
+    == [1_506, 5_000, 5_000, 5_000, 5_000]
+  expect harshnesses(long_third, Limits { fifths: 5_000, others: 1_505 }) fails NoTuning {}
 }
 
 test "a comma is shared in inverse proportion to time" {
@@ -35,22 +45,22 @@ test "a comma is shared in inverse proportion to time" {
 test "a note may be exactly 40 cents away, on either side" {
   // The thirds would rise by 46.923 cents if they were pure, so they share 6.923.
   found = intervals_in(three_minor_thirds)
-  expect solve(found, each(2_308, no_limit), 9)[6] == 40_000
-  expect solve(found, each(2_308, no_limit), 6)[9] == -40_000
+  expect solve(found, each(Limits.single(2_308), no_limit), 9)[6] == 40_000
+  expect solve(found, each(Limits.single(2_308), no_limit), 6)[9] == -40_000
   reference = each(9, 6)
-  expect solve(found, 2_307, reference) fails NoTuning {}
+  expect solve(found, Limits.single(2_307), reference) fails NoTuning {}
   expect feasibility.find_obstacle(found, 2_307, reference) == :leeway(2_308)
 }
 
 test "the 40 cents are measured from the reference" {
-  expect solve(intervals_in(three_minor_thirds), 0, 0)
+  expect solve(intervals_in(three_minor_thirds), Limits.single(0), 0)
     == [0, 0, 0, 15_641, 0, 0, 31_282, 0, 0, -15_641, 0, 0]
 }
 
 test "the 40 cents don't decide a tie between tunings that keep them" {
   // The fourth's 1.955 cents can't be halved, so either of its notes could take the odd thousandth.
   // That's enough to change a pitch that she hears.
-  tuning = solve(intervals_in("Eb4 G#4 1, C4 C#4 A4 Bb4 1"), 22_000, 9)
+  tuning = solve(intervals_in("Eb4 G#4 1, C4 C#4 A4 Bb4 1"), Limits.single(22_000), 9)
   expect tuning[3] == 978 and tuning[8] == -977
 }
 
@@ -59,8 +69,8 @@ test "the longest durations don't overflow" {
 }
 
 // A second solver, by another method (ADMM, in floats). It gives each interval a stretch of its own
-// within the limit, and raises a price on any difference from the notes' until there's none.
-fn model_harshnesses(found: [Interval], limit: Limit, reference: PitchClass) -> List<F64> {
+// within its limit, and raises a price on any difference from the notes' until there's none.
+fn model_harshnesses(found: [Interval], limits: Limits, reference: PitchClass) -> List<F64> {
   var offsets = [0.0; 12]
   var stretches = List.filled(found.size, 0.0), prices = List.filled(found.size, 0.0)
   var distances = List.filled(found.size, 0.0)
@@ -82,8 +92,8 @@ fn model_harshnesses(found: [Interval], limit: Limit, reference: PitchClass) -> 
     for at, interval in found {
       wanted = offsets[interval.upper] - offsets[interval.lower] + prices[at]
       nearest = wanted.clamp(F64(interval.min_pure_stretch()), F64(interval.max_pure_stretch()))
-      error =
-        ((wanted - nearest) / (1.0 + F64(interval.time) / 50.0)).clamp(-F64(limit), F64(limit))
+      limit = F64(samples.model_limit(interval, limits))
+      error = ((wanted - nearest) / (1.0 + F64(interval.time) / 50.0)).clamp(-limit, limit)
       distances[at] = error.abs()
       stretch = nearest + error
       change += (stretch - stretches[at]).abs() + (wanted - stretch - prices[at]).abs()
@@ -98,13 +108,13 @@ fn model_harshnesses(found: [Interval], limit: Limit, reference: PitchClass) -> 
 test "both solvers find a pure tuning that the model approaches slowly" {
   found =
     intervals_in("C#4 F4 1, C4 F4 1") + List.filled(18, Interval { lower: 0, upper: 1, time: 1 })
-  expect weighted_squares(found, solve(found, 3000, 0)) == 0
-  expect model_harshnesses(found, 3000, 0).all(harshness => harshness < 10.0)
+  expect weighted_squares(found, solve(found, Limits.single(3000), 0)) == 0
+  expect model_harshnesses(found, Limits.single(3000), 0).all(harshness => harshness < 10.0)
 }
 
-fn expect_agreement(found: [Interval], limit: Limit, reference: PitchClass) {
-  tuning = solve(found, limit, reference) catch _ { return }
-  for at, expected in model_harshnesses(found, limit, reference) {
+fn expect_agreement(found: [Interval], limits: Limits, reference: PitchClass) {
+  tuning = solve(found, limits, reference) catch _ { return }
+  for at, expected in model_harshnesses(found, limits, reference) {
     expect (F64(found[at].harshness(tuning)) - expected).abs() < 10.0
   }
 }
@@ -115,7 +125,7 @@ test "agrees with a second solver to a hundredth of a cent" (
   reference: PitchClass,
 ) {
   set_time_limit(120s)
-  expect_agreement(intervals_of(dyads), cents * 1000, reference)
+  expect_agreement(intervals_of(dyads), Limits.single(cents * 1000), reference)
 }
 
 test "agrees with the second solver on chains, which often reach the 40 cents" (
@@ -124,7 +134,18 @@ test "agrees with the second solver on chains, which often reach the 40 cents" (
   reference: PitchClass,
 ) {
   set_time_limit(120s)
-  expect_agreement(intervals_in(chain.written()), cents * 1000, reference)
+  expect_agreement(intervals_in(chain.written()), Limits.single(cents * 1000), reference)
+}
+
+test "agrees with the second solver when there are several limits" (
+  chain: Chain,
+  dyads: [Dyad; 12],
+  drawn: DrawnLimits,
+  reference: PitchClass,
+) {
+  set_time_limit(120s)
+  expect_agreement(intervals_of(dyads), drawn.limits(), reference)
+  expect_agreement(intervals_in(chain.written()), drawn.limits(), reference)
 }
 
 // The notes that intervals join to this one, directly or through others.
@@ -148,7 +169,7 @@ test "notes that nothing ties to the reference are centered on equal temperament
 ) {
   set_time_limit(120s)
   found = intervals_of(dyads)
-  tuning = solve(found, cents * 1000, reference) catch _ { return }
+  tuning = solve(found, Limits.single(cents * 1000), reference) catch _ { return }
   for note in 0..12 {
     joined = joined_to(note, found).keys()
     if joined.has(reference) { continue }

@@ -18,8 +18,8 @@ fn rounded(size: Int, limit: Limit) -> Int {
   if size <= limit { min(round_to_tenth(size), limit) } else { round_to_tenth(size) }
 }
 
-fn quality(interval: Interval, tuning: Tuning, limit: Limit) -> Text {
-  harshness = rounded(interval.harshness(tuning), limit)
+fn quality(interval: Interval, tuning: Tuning, limits: Limits) -> Text {
+  harshness = rounded(interval.harshness(tuning), interval.limit(limits))
   if harshness == 0 { return "pure" }
   "{in_cents(harshness)} {if interval.is_wide(tuning) { "wide" } else { "narrow" }}"
 }
@@ -32,44 +32,71 @@ fn share(interval: Interval, found: [Interval]) -> Text {
 }
 
 // The root mean square, weighted by time.
-fn typical_harshness(found: [Interval], tuning: Tuning, limit: Limit) -> Text {
+fn typical_harshness(found: [Interval], tuning: Tuning, limits: Limits) -> Text {
   size = (F64(weighted_squares(found, tuning)) / total_time(found)).sqrt()
-  in_cents(rounded(size.to_int() else panic("the total time is above zero"), limit))
+  largest = limits.listed().map(((_, limit)) => limit).max() else panic("the others have a limit")
+  in_cents(rounded(size.to_int() else panic("the total time is above zero"), largest))
+}
+
+fn about_harshest(
+  covered: [Interval],
+  tuning: Tuning,
+  limits: Limits,
+  spelling: Spelling,
+) -> Sentence {
+  harshest =
+    covered.max_by(interval => interval.harshness(tuning)) else return "The piece has none."
+  if round_to_tenth(harshest.harshness(tuning)) == 0 { return "They are all pure." }
+  "The harshest is the {name(harshest, spelling)}, which is {quality(harshest, tuning, limits)}."
+}
+
+fn about_limits(
+  found: [Interval],
+  tuning: Tuning,
+  limits: Limits,
+  spelling: Spelling,
+) -> List<Sentence> {
+  kept = "This tuning keeps every interval in the piece within"
+  if limits.is_single() {
+    return [
+      "{kept} your limit of {in_cents(limits.others)} from pure.",
+      about_harshest(found, tuning, limits, spelling),
+    ]
+  }
+
+  var sentences: List<Sentence> = ["{kept} your limits."]
+  for (family, limit) in limits.listed() {
+    covered = found.filter(interval => interval.family(limits) == family)
+    sentences.push("For {family.title}, your limit is {in_cents(limit)}.")
+    sentences.push(about_harshest(covered, tuning, limits, spelling))
+  }
+
+  sentences
 }
 
 // `found` has the score's intervals, longest first.
 pub fn of_tuning(
   found: [Interval],
   tuning: Tuning,
-  limit: Limit,
+  limits: Limits,
   spelling: Spelling,
 ) -> List<Sentence> {
-  // She's never told that the limit is met unless it is.
-  proved require intervals.meets_limits(found, tuning, Limits.single(limit))
+  // She's never told that the limits are met unless they are.
+  proved require intervals.meets_limits(found, tuning, limits)
 
-  harshest = found.max_by(interval => interval.harshness(tuning))
-    else return ["No notes sound together, apart from any octaves, so this is equal temperament."]
-
-  var sentences: List<Sentence> = [
-    "This tuning keeps every interval in the piece within your limit of {in_cents(limit)} from pure.",
-  ]
-
-  if round_to_tenth(harshest.harshness(tuning)) == 0 {
-    sentences.push("They are all pure.")
-  } else {
-    sentences.push(
-      "The harshest is the {name(harshest, spelling)}, which is {quality(harshest, tuning, limit)}."
-    )
+  if found.is_empty() {
+    return ["No notes sound together, apart from any octaves, so this is equal temperament."]
   }
 
-  typical = typical_harshness(found, tuning, limit)
-  equal = typical_harshness(found, intervals.equal_temperament, limit)
+  var sentences = about_limits(found, tuning, limits, spelling)
+  typical = typical_harshness(found, tuning, limits)
+  equal = typical_harshness(found, intervals.equal_temperament, limits)
   sentences.push("A typical interval is {typical} from pure, against {equal} in equal temperament.")
   sentences.push("The intervals that sound longest have the most weight.")
   for interval in found.first_items(described_intervals) {
     weight = "has {share(interval, found)} of the weight"
     sentences.push(
-      "The {name(interval, spelling)} {weight}, and is {quality(interval, tuning, limit)}."
+      "The {name(interval, spelling)} {weight}, and is {quality(interval, tuning, limits)}."
     )
   }
 

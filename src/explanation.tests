@@ -1,14 +1,16 @@
 import ./samples { intervals_in }
 import ./solver
 
-fn explain(text: Str, limit: Limit) -> Text {
+fn explain(text: Str, limit: Limit) -> Text { explain_with(text, Limits.single(limit)) }
+
+fn explain_with(text: Str, limits: Limits) -> Text {
   found = intervals_in(text)
-  tuning = solver.solve(found, Limits.single(limit), 9) catch _ {
-    obstacle = feasibility.find_obstacle(found, limit, 9)
-    return of_obstacle(obstacle, limit, Spelling.new()).join("\n")
+  tuning = solver.solve(found, limits, 9) catch _ {
+    obstacle = feasibility.find_obstacle(found, limits.others, 9)
+    return of_obstacle(obstacle, limits.others, Spelling.new()).join("\n")
   }
 
-  of_tuning(found, tuning, limit, Spelling.new()).join("\n")
+  of_tuning(found, tuning, limits, Spelling.new()).join("\n")
 }
 
 test "a tuning is explained by its harshest and its longest intervals" {
@@ -59,3 +61,30 @@ expect explain("C4 E4 1000, C4 G4 1", 0).contains("has under 1 percent of the we
 expect explain("C4 E4 G4 1", 0).contains("They are all pure.")
 expect explain("C4 1, E4 1", 0).ends_with("so this is equal temperament.")
 expect explain("C4 E4 G#4 1", 13_686).contains("A typical interval is 13.686 cents from pure,")
+
+test "each of several limits is given with the harshest interval that it covers" {
+  limits = Limits { fifths: 0, minor_thirds: 10_000, others: 22_000 }
+  expect explain_with("C4 E4 6, E4 G#4 3, C4 G#4 2, D4 A4 1", limits).lines()[..7] == [
+    "This tuning keeps every interval in the piece within your limits.",
+    "For fifths and fourths, your limit is 0 cents.",
+    "They are all pure.",
+    "For minor thirds and major sixths, your limit is 10 cents.",
+    "The piece has none.",
+    "For other intervals, your limit is 22 cents.",
+    "The harshest is the minor sixth from C up to G sharp, which is 20.5 cents narrow.",
+  ]
+}
+
+test "an interval isn't rounded past its own limit, nor a typical one past the largest" {
+  tight = explain_with("C4 E4 G#4 1", Limits { major_thirds: 13_686, others: 0 })
+  expect tight.contains("which is 13.686 cents wide.")
+  expect tight.contains("is 13.686 cents from pure, against 13.686 cents in equal temperament.")
+
+  // The largest limit counts even if the piece has none of its intervals.
+  loose = explain_with("C4 E4 G#4 1", Limits { fifths: 20_000, major_thirds: 13_686, others: 0 })
+  expect loose.contains("which is 13.686 cents wide.")
+  expect loose.contains("of the weight, and is 13.686 cents narrow.")
+  expect loose.contains("is 13.7 cents from pure, against 13.7 cents in equal temperament.")
+}
+
+expect explain_with("C4 1, E4 1", Limits { fifths: 6_000, others: 0 }) == explain("C4 1, E4 1", 0)

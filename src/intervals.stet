@@ -43,6 +43,13 @@ pub fn Limits.own(self, family: Family) -> Limit? {
   }
 }
 
+pub fn Limits.is_single(self) -> Bool { self == Limits.single(@others) }
+
+// Her limits, in the order that she hears them.
+pub fn Limits.listed(self) -> List<(Family, Limit)> {
+  Family.all.filter_map(family => @own(family).map(limit => (family, limit)))
+}
+
 // How far each note is above its pitch in equal temperament.
 pub type Tuning = [Int; 12]
 
@@ -83,6 +90,11 @@ pub fn Interval.is_wide(self, tuning: Tuning) -> Bool { @stretch(tuning) > @max_
 pub fn Interval.harshness(self, tuning: Tuning) -> Int {
   stretch = @stretch(tuning)
   max(0, max(stretch - @max_pure_stretch(), @min_pure_stretch() - stretch))
+}
+
+// The family whose limit covers this interval.
+pub fn Interval.family(self, limits: Limits) -> Family {
+  if limits.own(@kind().family) is none { :others } else { @kind().family }
 }
 
 pub fn Interval.limit(self, limits: Limits) -> Limit {

@@ -73,7 +73,7 @@ pub fn write(piece: Score, wish: Request) -> Report {
         suits(tuning, steps, found, wish)
           and result.sentences
             == about_voices(piece.voices)
-              + explanation.of_tuning(found, tuning, wish.limits.others, piece.spelling)
+              + explanation.of_tuning(found, tuning, wish.limits, piece.spelling)
               + instructions.tuning_order(steps, wish.reference, piece.spelling)
               + instructions.pitches(tuning, wish.reference, piece.spelling)
       }
@@ -91,7 +91,7 @@ pub fn write(piece: Score, wish: Request) -> Report {
 
   steps = counts.steps_for(found, limits, tuning, reference)
   sentences = opening
-    + explanation.of_tuning(found, tuning, limits.others, piece.spelling)
+    + explanation.of_tuning(found, tuning, limits, piece.spelling)
     + instructions.tuning_order(steps, reference, piece.spelling)
     + instructions.pitches(tuning, reference, piece.spelling)
   Report { is_possible: true, sentences }

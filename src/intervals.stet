@@ -43,6 +43,19 @@ pub fn Limits.own(self, family: Family) -> Limit? {
   }
 }
 
+pub fn Limits.replacing(self, family: Family, limit: Limit) -> Limits {
+  claim every other: Family {
+    result.own(other) == if other == family { limit } else { @own(other) }
+  }
+
+  match family {
+    :fifths => Limits { ..self, fifths: limit }
+    :major_thirds => Limits { ..self, major_thirds: limit }
+    :minor_thirds => Limits { ..self, minor_thirds: limit }
+    :others => Limits { ..self, others: limit }
+  }
+}
+
 pub fn Limits.is_single(self) -> Bool { self == Limits.single(@others) }
 
 // Her limits, in the order that she hears them.

@@ -1,5 +1,5 @@
 // Keeps each note within its leeway, which is 40 cents either side of equal temperament.
-import ./intervals { Interval, Limit, Limits, Tuning, cent, is_allowed, is_near_equal, octave }
+import ./intervals { Interval, Limits, Tuning, cent, is_allowed, is_near_equal }
 import ./pitch { PitchClass }
 
 // Any further would spoil the melody, and could break a string.
@@ -40,31 +40,4 @@ pub fn highest_tuning(intervals: [Interval], limits: Limits, reference: PitchCla
   }
 
   none
-}
-
-pub spec fn is_smallest_limit(intervals: [Interval], limit: Limit, reference: PitchClass) -> Bool {
-  is_possible(intervals, Limits.single(limit), reference) and every smaller in 0..limit {
-    not is_possible(intervals, Limits.single(smaller), reference)
-  }
-}
-
-// Searches by halves for the smallest limit that works with the leeway.
-pub fn smallest_limit(intervals: [Interval], too_small: Limit, reference: PitchClass) -> Limit {
-  proved require not is_possible(intervals, Limits.single(too_small), reference)
-  claim is_smallest_limit(intervals, result, reference) and result > too_small
-
-  var low = too_small, high: Limit = octave
-  while high - low > 1 {
-    invariant not is_possible(intervals, Limits.single(low), reference)
-      and is_possible(intervals, Limits.single(high), reference)
-
-    middle = (low + high) / 2
-    if highest_tuning(intervals, Limits.single(middle), reference) is none {
-      low = middle
-    } else {
-      high = middle
-    }
-  }
-
-  high
 }

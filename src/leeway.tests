@@ -46,7 +46,8 @@ test "the smallest limit and its cause are the model's" (
     expect not model_is_possible(found, smallest - 1, reference, 40_000)
 
     // No chain of eleven intervals could use up an octave of room.
-    expect (obstacle is :leeway(_)) == model_is_possible(found, smallest - 1, reference, octave)
+    expect (obstacle is :leeway(_))
+      == model_is_possible(found, smallest - 1, reference, intervals.octave)
     return
   }
 

@@ -49,6 +49,38 @@ pub fn model_limit(interval: Interval, limits: Limits) -> Int {
   own else limits.others
 }
 
+// A model by another method (Floyd and Warshall's). It finds the most that each note can be above
+// each other, and there's a tuning unless some note has to be below itself.
+pub fn model_is_possible(
+  found: [Interval],
+  limits: Limits,
+  reference: PitchClass,
+  room: Int,
+) -> Bool {
+  var rise = [[2 * room; 12]; 12]
+  for note in 0..12 {
+    rise[reference][note] = room
+    rise[note][reference] = room
+  }
+
+  for interval in found {
+    Interval { lower, upper, .. } = interval
+    limit = model_limit(interval, limits)
+    rise[lower][upper] = min(rise[lower][upper], limit + interval.max_pure_stretch())
+    rise[upper][lower] = min(rise[upper][lower], limit - interval.min_pure_stretch())
+  }
+
+  for via in 0..12 {
+    for from in 0..12 {
+      for to in 0..12 {
+        rise[from][to] = min(rise[from][to], rise[from][via] + rise[via][to])
+      }
+    }
+  }
+
+  every note in 0..12 { rise[note][note] >= 0 }
+}
+
 pub type Semitones = Int where 1 <= it < 12
 pub data Dyad { lower: PitchClass, semitones: Semitones, extra_time: u8 }
 

@@ -1,4 +1,5 @@
 // Explains how a tuning suits the piece, or why there's none.
+import ./advice { Advice }
 import ./feasibility { Conflict, Obstacle }
 import ./intervals { Interval, Limit, Limits, Tuning, in_cents, round_to_tenth, weighted_squares }
 import ./leeway
@@ -118,9 +119,10 @@ fn describe_circle(worst: Conflict, spelling: Spelling) -> List<Sentence> {
   sentences
 }
 
+const in_leeway: Text = "every note within {in_cents(leeway.max_offset)} of equal temperament"
+
 pub fn of_obstacle(obstacle: Obstacle, limit: Limit, spelling: Spelling) -> List<Sentence> {
   in_limit = "every interval in the piece within your limit of {in_cents(limit)} from pure"
-  in_leeway = "every note within {in_cents(leeway.max_offset)} of equal temperament"
   (kept, cause) = match obstacle {
     :circle(worst) => (in_limit, describe_circle(worst, spelling))
     :leeway(_) => ("{in_limit}, and {in_leeway}", List<Sentence>())
@@ -133,4 +135,22 @@ pub fn of_obstacle(obstacle: Obstacle, limit: Limit, spelling: Spelling) -> List
   ]
 
   verdict + cause
+}
+
+pub fn of_advice(remedy: Advice, limits: Limits) -> List<Sentence> {
+  var sentences: List<Sentence> = [
+    "This request is impossible.",
+    "No tuning keeps every interval in the piece within your limits, and {in_leeway}.",
+    if remedy.needs_all {
+      "You need all of these changes."
+    } else {
+      "Any one of these changes is enough."
+    },
+  ]
+
+  for (family, limit) in remedy.changes(limits) {
+    sentences.push("For {family.title}, try a limit of {in_cents(limit)}.")
+  }
+
+  sentences
 }

@@ -6,6 +6,10 @@ fn explain(text: Str, limit: Limit) -> Text { explain_with(text, Limits.single(l
 fn explain_with(text: Str, limits: Limits) -> Text {
   found = intervals_in(text)
   tuning = solver.solve(found, limits, 9) catch _ {
+    if not limits.is_single() {
+      return of_advice(advice.find(found, limits, 9), limits).join("\n")
+    }
+
     obstacle = feasibility.find_obstacle(found, limits.others, 9)
     return of_obstacle(obstacle, limits.others, Spelling.new()).join("\n")
   }
@@ -88,3 +92,25 @@ test "an interval isn't rounded past its own limit, nor a typical one past the l
 }
 
 expect explain_with("C4 1, E4 1", Limits { fifths: 6_000, others: 0 }) == explain("C4 1, E4 1", 0)
+
+test "each of several limits that would be enough alone is offered" {
+  limits = Limits { fifths: 2_000, minor_thirds: 0, others: 2_000 }
+  expect explain_with(samples.four_fifths_and_a_third, limits) == """
+    This request is impossible.
+    No tuning keeps every interval in the piece within your limits, and every note within 40 cents of equal temperament.
+    Any one of these changes is enough.
+    For fifths and fourths, try a limit of 4.9 cents.
+    For other intervals, try a limit of 13.6 cents.
+    """
+}
+
+test "if no limit is enough alone, those that have to change are given together" {
+  limits = Limits { fifths: 3_000, major_thirds: 10_000, others: 10_000 }
+  expect explain_with("C4 E4 G#4 1, B3 D4 F4 Ab4 1, C4 G4 2", limits) == """
+    This request is impossible.
+    No tuning keeps every interval in the piece within your limits, and every note within 40 cents of equal temperament.
+    You need all of these changes.
+    For major thirds and minor sixths, try a limit of 13.7 cents.
+    For other intervals, try a limit of 15.7 cents.
+    """
+}

@@ -1,4 +1,5 @@
 // Turns a score and a request into all that the player is told.
+import ./advice
 import ./counts
 import ./explanation
 import ./feasibility { Obstacle, is_the_obstacle }
@@ -54,8 +55,8 @@ pub fn write(piece: Score, wish: Request) -> Report {
     }
   }
 
-  // Then she's told of the cause, and of the smallest limit that works.
-  claim if not result.is_possible {
+  // With one limit, she's then told of the cause, and of the smallest limit that works.
+  claim if not result.is_possible and wish.limits.is_single() {
     found = weights.weigh(piece.sounds)
     any obstacle: Obstacle {
       is_the_obstacle(obstacle, found, wish.limits.others, pitch.class_of(wish.reference.key))
@@ -84,8 +85,13 @@ pub fn write(piece: Score, wish: Request) -> Report {
   opening = about_voices(piece.voices)
   found = weights.weigh(piece.sounds)
   tuning = solver.solve(found, limits, pitch.class_of(reference.key)) catch _ {
-    obstacle = feasibility.find_obstacle(found, limits.others, pitch.class_of(reference.key))
-    reasons = explanation.of_obstacle(obstacle, limits.others, piece.spelling)
+    reasons = if limits.is_single() {
+      obstacle = feasibility.find_obstacle(found, limits.others, pitch.class_of(reference.key))
+      explanation.of_obstacle(obstacle, limits.others, piece.spelling)
+    } else {
+      explanation.of_advice(advice.find(found, limits, pitch.class_of(reference.key)), limits)
+    }
+
     return Report { is_possible: false, sentences: opening + reasons }
   }
 

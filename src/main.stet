@@ -1,11 +1,12 @@
-// tune SCORE [--limit CENTS] [--reference NOTE] [--pitch HERTZ]
+// tune SCORE [--limit CENTS] [--fifths CENTS] [--major-thirds CENTS] [--minor-thirds CENTS]
+//   [--reference NOTE] [--pitch HERTZ]
 //
 // The help and the errors are worded here, since the usual ones have columns, brackets and quotes.
 import cli
 import io
 import system
 import ./report { Report }
-import ./request { RequestError }
+import ./request { LimitTexts, RequestError }
 import ./score { ScoreError }
 import ./speech { Sentence }
 
@@ -18,17 +19,30 @@ claim never uses Log except [io.print_error]
 const exit_impossible = 1
 const exit_bad_input = 2
 
-data Options { score: cli.FileOrDash, limit: Text?, reference: Text?, pitch: Text? }
+data Options {
+  score: cli.FileOrDash,
+  limit: Text?,
+  fifths: Text?,
+  major_thirds: Text?,
+  minor_thirds: Text?,
+  reference: Text?,
+  pitch: Text?,
+}
 
 Options is cli.Cli { score as "SCORE" }
 
 const help: List<Sentence> = [
   "This command chooses a keyboard tuning for one piece, and tells you how to set it by ear.",
   "Give it the name of your score file, or a single dash to read standard input.",
-  "There are three options. Type each as two dashes joined to its name, then a space and a value.",
+  "There are six options. Type each as two dashes joined to its name, then a space and a value.",
+  "If a name has two words, join them with one dash.",
   "The option limit is the most cents that any interval may be from pure. It is normally 22.",
+  "The option fifths replaces that limit for fifths and fourths.",
+  "The option major thirds replaces it for major thirds and minor sixths.",
+  "The option minor thirds replaces it for minor thirds and major sixths.",
   "The option reference is the note of your tuning fork, with its octave. It is normally A4.",
   "The option pitch is the frequency of that note in hertz. For A4 it is normally 415.",
+  "No note is put more than 40 cents from equal temperament, and no option changes that.",
   "In the score, write a note, a space and a duration, and then a comma or a new line.",
   "A note is a letter, any sharp or flat, and an octave, with no spaces. Middle C is C4.",
   "For a sharp, write a hash sign or the word sharp. For a flat, write the letter b or the word flat.",
@@ -38,11 +52,15 @@ const help: List<Sentence> = [
   "All voices start together, and one that you name again goes on from where it stopped.",
 ]
 
+const list_of_options: Text =
+  "The options are limit, fifths, major thirds, minor thirds, reference and pitch,"
+    + " each after two dashes. If a name has two words, join them with one dash."
+
 table usage_problem(reason: cli.StopReason) -> Str {
   :too_few or :no_path                      => "Give the name of a score file."
   :too_many                                 => "Give only one score file."
   :missing_value or :value_starts_with_dash => "Each option needs a value after it."
-  else                                      => "The options are limit, reference and pitch, each after two dashes."
+  else                                      => list_of_options
 }
 
 table file_problem(reason: system.FsError) -> Str {
@@ -55,7 +73,14 @@ table file_problem(reason: system.FsError) -> Str {
 type EmptyScore {}
 
 fn run(options: Options) -> Report {
-  wish = request.parse(options.limit, options.reference, options.pitch)
+  limits = LimitTexts {
+    fifths: options.fifths,
+    major_thirds: options.major_thirds,
+    minor_thirds: options.minor_thirds,
+    others: options.limit,
+  }
+
+  wish = request.parse(limits, options.reference, options.pitch)
 
   // A comment in an older encoding is harmless, and anywhere else a bad byte spoils its word.
   piece = score.parse(io.reader_or_stdin(options.score.path()).read_all().utf8_lossy())

@@ -37,6 +37,60 @@ test "a chain of thirds is tempered, so that no note is more than 40 cents away"
   })
 }
 
+test "the sarabande's fifths can be held to 6 cents" with scenarios {
+  with_tool(() => {
+    expect run_command("sarabande --fifths 6")
+      == CommandResult { stdout: "{answers.sarabande_with_limit_for_fifths}\n" }
+  })
+}
+
+test "all four limits are explained in one order, however they're typed" with scenarios {
+  with_tool(() => {
+    expect run_command(
+      "- --limit 5 --minor-thirds 10 --major-thirds 16 --fifths 0",
+      input: "C4 E4 G#4 2\nA3 E4 1, D4 A4 1\n",
+    ) == CommandResult { stdout: "{answers.all_four_limits}\n" }
+  })
+}
+
+test "fifths that reach their limit aren't rounded past it, as said or as counted" with scenarios {
+  with_tool(() => {
+    expect run_command(
+      "- --fifths 4.375 --reference C5 --pitch 523.3",
+      input: "C4 G4 1, G3 D4 2, D4 A4 3, A3 E4 4, C4 E4 20, F4 G4 1\n",
+    ) == CommandResult { stdout: "{answers.fifths_at_their_limit}\n" }
+  })
+}
+
+test "only the limits that would be enough alone are offered" with scenarios {
+  with_tool(() => {
+    expect run_command(
+      "- --limit 3 --fifths 2 --major-thirds 4",
+      input: "C4 E4 G4 2, C4 F4 A4 1, D4 F4 A4 1, G3 B3 D4 2\n",
+    ) == CommandResult { exit_code: 1, stdout: "{answers.raise_the_fifths}\n" }
+    expect run_command(
+      "- --limit 2 --fifths 2 --minor-thirds 0",
+      input: "C4 G4 1, G3 D4 1, D4 A4 1, A3 E4 1, C4 E4 1\n",
+    ) == CommandResult { exit_code: 1, stdout: "{answers.raise_either_limit}\n" }
+  })
+}
+
+test "two limits may both have to be raised" with scenarios {
+  with_tool(() => {
+    expect run_command(
+      "- --limit 10 --fifths 3 --major-thirds 10",
+      input: "C4 E4 G#4 1, B3 D4 F4 Ab4 1, C4 G4 2\n",
+    ) == CommandResult { exit_code: 1, stdout: "{answers.raise_two_limits}\n" }
+  })
+}
+
+test "the advice for several limits keeps the 40 cents" with scenarios {
+  with_tool(() => {
+    expect run_command("- --minor-thirds 2", input: "A3 C4 1, C4 Eb4 1, Eb4 Gb4 1\n")
+      == CommandResult { exit_code: 1, stdout: "{answers.raise_the_minor_thirds}\n" }
+  })
+}
+
 test "a voice that ends early is mentioned just after the number of voices" with scenarios {
   with_tool(() => {
     expect run_command("-", input: "C4 1\nvoice bass\nC3 2").stdout.starts_with(
@@ -129,8 +183,14 @@ test "a bad command line is refused in sentences" with scenarios {
     expect run_command("") == usage_refusal("Give the name of a score file.")
     expect run_command("a b") == usage_refusal("Give only one score file.")
     expect run_command("a --limit") == usage_refusal("Each option needs a value after it.")
-    expect run_command("a --fork 1")
-      == usage_refusal("The options are limit, reference and pitch, each after two dashes.")
+    expect run_command("a --fork 1") == usage_refusal(
+      "The options are limit, fifths, major thirds, minor thirds, reference and pitch,"
+        + " each after two dashes. If a name has two words, join them with one dash."
+    )
+    expect run_command("- --major-thirds 1200.5", input: "C4 E4 1\n") == refusal(
+      "The limit for major thirds and minor sixths has to be a number of cents from 0 to 1200,"
+        + " with at most 3 decimal places."
+    )
     expect run_command("a --reference C5")
       == refusal("A reference other than A 4 needs the pitch option too.")
   })
@@ -151,5 +211,8 @@ test "a C fork isn't taken for an A, nor an A fork for a C" with scenarios {
 test "the help is in sentences too" with scenarios {
   with_tool(() => {
     expect run_command("--help") == CommandResult { stdout: help.join("\n") + "\n" }
+    for words in ["option fifths", "option major thirds", "option minor thirds", "40 cents"] {
+      expect help.any(sentence => sentence.contains(words))
+    }
   })
 }

@@ -17,7 +17,10 @@ fn DrawnFork.fork(self) -> Fork {
 }
 
 fn ask(text: Str, limit: F64, fork: Fork) -> Report {
-  write(score.parse(text), request.parse("{limit}", written_key(fork.key), "{fork.hertz}"))
+  write(
+    score.parse(text),
+    request.parse(request.LimitTexts { others: "{limit}" }, written_key(fork.key), "{fork.hertz}"),
+  )
 }
 
 data Session { limit: F64, fork: Fork, sentences: List<Sentence>, strings: Strings }

@@ -1,10 +1,19 @@
 // What the player asks for, apart from the score: her harshness limits and her reference pitch.
-import ./intervals { Cents, Limit, Limits }
+import ./intervals { Cents, Family, Limit, Limits }
 import ./order { Reference }
 import ./pitch { KeyNumber }
 import ./speech { Sentence }
 
 pub data Request { limits: Limits, reference: Reference }
+
+// Her limits as she typed them.
+pub data LimitTexts {
+  fifths: Text? = none,
+  major_thirds: Text? = none,
+  minor_thirds: Text? = none,
+  others: Text? = none,
+}
+
 pub data RequestError { message: Sentence }
 
 // This just allows a Pythagorean third, which is the harshest in most well temperaments.
@@ -15,7 +24,25 @@ const baroque_a4_hertz = 415.0
 const lowest_a4_hertz = 380.0
 const highest_a4_hertz = 480.0
 
-fn parse_limit(text: Str) -> Limit? { Limit.of((try Cents.read(text)).units) }
+fn parse_limit(text: Str, name: Str) -> Limit {
+  if Cents.read(text) is some(cents) and Limit.of(cents.units) is some(limit) { return limit }
+  fail RequestError {
+    message: "The {name} has to be a number of cents from 0 to 1200, with at most 3 decimal places.",
+  }
+}
+
+fn parse_own_limit(text: Str?, family: Family) -> Limit? {
+  parse_limit(try text, "limit for {family.title}")
+}
+
+fn parse_limits(texts: LimitTexts) -> Limits {
+  Limits {
+    fifths: parse_own_limit(texts.fifths, :fifths),
+    major_thirds: parse_own_limit(texts.major_thirds, :major_thirds),
+    minor_thirds: parse_own_limit(texts.minor_thirds, :minor_thirds),
+    others: parse_limit(texts.others else default_limit, "limit"),
+  }
+}
 
 fn parse_hertz(text: Str?, key: KeyNumber) -> F64 {
   digits = text else {
@@ -35,17 +62,14 @@ fn parse_hertz(text: Str?, key: KeyNumber) -> F64 {
   }
 }
 
-pub fn parse(limit_text: Str?, note_text: Str?, hertz_text: Str?) -> Request {
-  limit = parse_limit(limit_text else default_limit) else fail RequestError {
-    message: "The limit has to be a number of cents from 0 to 1200, with at most 3 decimal places.",
-  }
-
+pub fn parse(limit_texts: LimitTexts, note_text: Str?, hertz_text: Str?) -> Request {
+  limits = parse_limits(limit_texts)
   note = pitch.parse_note(note_text else "A4") else fail RequestError {
     message: "The reference has to be a note and its octave, with no space, such as A4 or C5.",
   }
 
   Request {
-    limits: Limits.single(limit),
+    limits,
     reference: Reference { key: note.key, hertz: parse_hertz(hertz_text, note.key) },
   }
 }

@@ -1,29 +1,54 @@
 test "the defaults are 22 cents and baroque pitch" {
-  expect parse(none, none, none)
+  expect parse(LimitTexts {}, none, none)
     == Request { limits: Limits.single(22_000), reference: Reference { key: 57, hertz: 415.0 } }
 }
 
 test "she can choose her own limit and fork" {
-  expect parse("5.38", "C5", "523.3")
+  expect parse(LimitTexts { others: "5.38" }, "C5", "523.3")
     == Request { limits: Limits.single(5_380), reference: Reference { key: 60, hertz: 523.3 } }
 }
 
 test "a limit is a number of cents" {
-  expect parse(each("0", "1200"), none, none) succeeds
-  expect parse(each("", "-1", "1200.001", "ten", "1.0001"), none, none) fails RequestError { .. }
+  expect parse(LimitTexts { others: each("0", "1200") }, none, none) succeeds
+  bad = each("", "-1", "1200.001", "ten", "1.0001")
+  expect parse(LimitTexts { others: bad }, none, none) fails RequestError { .. }
+}
+
+test "fifths and thirds can have limits of their own" {
+  expect parse_limits(LimitTexts { fifths: "0", minor_thirds: "1200" })
+    == Limits { fifths: 0, minor_thirds: 1_200_000, others: 22_000 }
+  expect parse_limits(LimitTexts { major_thirds: "4.375", others: "3" })
+    == Limits { major_thirds: 4_375, others: 3_000 }
+}
+
+test "the first bad limit is refused by its name" {
+  bad: Text = each("", "-1", "1200.001", "ten", "1.0001")
+  (name, texts) = each(
+    ("limit for fifths and fourths", LimitTexts { fifths: bad, major_thirds: bad }),
+    (
+      "limit for major thirds and minor sixths",
+      LimitTexts { major_thirds: bad, minor_thirds: bad },
+    ),
+    ("limit for minor thirds and major sixths", LimitTexts { minor_thirds: bad, others: bad }),
+    ("limit", LimitTexts { fifths: "6", others: bad }),
+  )
+
+  expect parse_limits(texts) fails RequestError {
+    message: "The {name} has to be a number of cents from 0 to 1200, with at most 3 decimal places.",
+  }
 }
 
 test "a pitch has to suit its note" {
-  expect parse(none, none, each("380", "392", "466.16", "480")) succeeds
+  expect parse(LimitTexts {}, none, each("380", "392", "466.16", "480")) succeeds
   refused = each("", "nan", "inf", "-415", "379.99", "480.01", "220", "523.3")
-  expect parse(none, none, refused) fails RequestError {
+  expect parse(LimitTexts {}, none, refused) fails RequestError {
     message: "The pitch of A 4 has to be a number of hertz from 380 to 480.",
   }
 }
 
 test "another note's range is rounded inward" {
-  expect parse(none, "C5", each("452", "570")) succeeds
-  expect parse(none, "C5", each("451.95", "570.5")) fails RequestError {
+  expect parse(LimitTexts {}, "C5", each("452", "570")) succeeds
+  expect parse(LimitTexts {}, "C5", each("451.95", "570.5")) fails RequestError {
     message: "The pitch of C 5 has to be a number of hertz from 452 to 570.",
   }
 }
@@ -42,4 +67,4 @@ test "every key accepts the whole hertz that would put A4 from 380 to 480" {
   }
 }
 
-expect parse(none, each("C5", "A3", "A", "H4"), none) fails RequestError { .. }
+expect parse(LimitTexts {}, each("C5", "A3", "A", "H4"), none) fails RequestError { .. }

@@ -16,22 +16,80 @@ fn DrawnFork.fork(self) -> Fork {
   Fork { key: @key, hertz: lowest + (highest - lowest) * F64(@height) / 1000.0 }
 }
 
-fn ask(text: Str, limit: F64, fork: Fork) -> Report {
-  write(
-    score.parse(text),
-    request.parse(request.LimitTexts { others: "{limit}" }, written_key(fork.key), "{fork.hertz}"),
-  )
+// Her limits in cents, by the words for what each covers, in the order that she should hear them.
+type Asked = Map<Text, F64>
+
+const others = "other intervals"
+
+const families = [
+  "fifths and fourths",
+  "major thirds and minor sixths",
+  "minor thirds and major sixths",
+]
+
+fn single(limit: F64) -> Asked { Map.of_pairs([(others, limit)]) }
+
+fn family_of(lower: Int, upper: Int, asked: Asked) -> Text {
+  own = match (upper - lower).floor_mod(12) {
+    5 | 7 => families[0]
+    4 | 8 => families[1]
+    3 | 9 => families[2]
+    else => others
+  }
+
+  if asked.has(own) { own } else { others }
 }
 
-data Session { limit: F64, fork: Fork, sentences: List<Sentence>, strings: Strings }
+fn ask_with(text: Str, asked: Asked, fork: Fork) -> Report {
+  typed = request.LimitTexts {
+    fifths: asked.get(families[0]).map(limit => "{limit}"),
+    major_thirds: asked.get(families[1]).map(limit => "{limit}"),
+    minor_thirds: asked.get(families[2]).map(limit => "{limit}"),
+    others: "{asked[others]}",
+  }
 
-// If her limit is impossible, she takes the one that's suggested.
+  write(score.parse(text), request.parse(typed, written_key(fork.key), "{fork.hertz}"))
+}
+
+fn ask(text: Str, limit: F64, fork: Fork) -> Report { ask_with(text, single(limit), fork) }
+
+// The limits that she gets from each way of following the advice.
+fn ways_out(answer: Report, asked: Asked) -> List<Asked> {
+  said = answer.sentences.join(" ")
+  if asked.size == 1 { return [single(number_after("Try a limit of", said))] }
+
+  var each_alone = List<Asked>(), together = asked
+  for family, _ in asked {
+    lead = "For {family}, try a limit of"
+    if not said.contains(lead) { continue }
+    var alone = asked
+    alone[family] = number_after(lead, said)
+    together[family] = alone[family]
+    each_alone.push(alone)
+  }
+
+  if said.contains("You need all of these changes.") { [together] } else { each_alone }
+}
+
+data Session { asked: Asked, fork: Fork, sentences: List<Sentence>, strings: Strings }
+
+fn Session.limit_for(self, lower: Int, upper: Int) -> F64 {
+  @asked[family_of(lower, upper, @asked)]
+}
+
 fn tune(text: Str, first_limit: F64, fork: Fork) -> Session {
-  var limit = first_limit, answer = ask(text, limit, fork)
+  tune_with(text, single(first_limit), fork)
+}
+
+// If her limits are impossible, she takes the first advice. Any of it would have done.
+fn tune_with(text: Str, first: Asked, fork: Fork) -> Session {
+  var asked = first, answer = ask_with(text, asked, fork)
   if not answer.is_possible {
-    limit = number_after("Try a limit of", answer.sentences.join(" "))
-    expect limit > first_limit
-    answer = ask(text, limit, fork)
+    ways = ways_out(answer, first)
+    expect ways.all(way => way != first and way.all((family, limit) => limit >= first[family]))
+    expect ways[1..].all(way => ask_with(text, way, fork).is_possible)
+    asked = ways[0]
+    answer = ask_with(text, asked, fork)
   }
 
   strings = tuner.follow_steps(answer.sentences, fork.hertz)
@@ -42,7 +100,7 @@ fn tune(text: Str, first_limit: F64, fork: Fork) -> Session {
     expect (tuner.cents(hertz / fork.hertz) - 100.0 * F64(key - fork.key)).abs() <= 40.05
   }
 
-  Session { limit, fork, sentences: answer.sentences, strings }
+  Session { asked, fork, sentences: answer.sentences, strings }
 }
 
 fn Session.expect_pitches_as_said(self) {
@@ -61,7 +119,7 @@ fn Session.expect_pitches_as_said(self) {
 
 // The program works to a thousandth of a cent, and up to eleven steps lie between two notes.
 fn Session.is_within_limit(self, lower: Int, upper: Int) -> Bool {
-  tuner.width(lower, upper, @strings).abs() < @limit + 0.01
+  tuner.width(lower, upper, @strings).abs() < @limit_for(lower, upper) + 0.01
 }
 
 fn Session.sentence(self, start: Str) -> Text {
@@ -75,21 +133,43 @@ const size_tolerance = 0.15
 fn Session.expect_width_as_said(self, sentence: Str, heard: Heard) -> F64 {
   (lower, upper) = tuner.interval_in(sentence)
   said = tuner.width_in(sentence)
-  expect heard.has((lower, upper)) and said.abs() <= @limit
+  expect heard.has((lower, upper)) and said.abs() <= @limit_for(lower, upper)
   expect (tuner.width(lower, upper, @strings) - said).abs() < size_tolerance
   said
 }
 
-fn Session.expect_harshest_as_said(self, heard: Heard) {
+fn Session.expect_harshest_as_said(self, sentence: Str, covered: Heard) {
+  expect (sentence == "The piece has none.") == covered.is_empty()
   var harshest = 0.0
-  if not @sentences.has("They are all pure.") {
-    harshest = @expect_width_as_said(@sentence("The harshest"), heard).abs()
+  if sentence != "They are all pure." and not covered.is_empty() {
+    expect sentence.starts_with("The harshest")
+    harshest = @expect_width_as_said(sentence, covered).abs()
     expect harshest > 0.0
   }
 
-  for (lower, upper), _ in heard {
+  for (lower, upper), _ in covered {
     expect tuner.width(lower, upper, @strings).abs() < harshest + size_tolerance
   }
+}
+
+fn Session.expect_limits_as_said(self, heard: Heard) {
+  first = @sentences.find(@sentence("This tuning keeps")) else panic("it was just found")
+  said = @sentences[first..]
+  if @asked.size == 1 {
+    expect number_after("your limit of", said[0]) == @asked[others]
+    @expect_harshest_as_said(said[1], heard)
+    return
+  }
+
+  expect said[0].ends_with("within your limits.")
+  for at, family in @asked.keys() {
+    expect number_after("For {family}, your limit is", said[2 * at + 1]) == @asked[family]
+    var covered = copy heard
+    covered.retain(((lower, upper), _) => family_of(lower, upper, @asked) == family)
+    @expect_harshest_as_said(said[2 * at + 2], covered)
+  }
+
+  expect said[2 * @asked.size + 1].starts_with("A typical interval")
 }
 
 fn typical_width(heard: Heard, strings: Strings) -> F64 {
@@ -101,7 +181,8 @@ fn typical_width(heard: Heard, strings: Strings) -> F64 {
 fn Session.expect_typical_as_said(self, heard: Heard) {
   sentence = @sentence("A typical interval")
   typical = number_after(" is ", sentence)
-  expect typical <= @limit and (typical - typical_width(heard, @strings)).abs() < size_tolerance
+  expect @asked.any((_, limit) => typical <= limit)
+  expect (typical - typical_width(heard, @strings)).abs() < size_tolerance
   equal = typical_width(heard, tuner.equal_strings())
   expect (number_after("against", sentence) - equal).abs() < 0.052
 }
@@ -126,8 +207,7 @@ fn Session.expect_explanation_as_said(self, heard: Heard) {
   has_intervals = not @sentences.any(sentence => sentence.starts_with("No notes sound together"))
   expect has_intervals == (heard.size > 0)
   if not has_intervals { return }
-  expect number_after("your limit of", @sentence("This tuning keeps")) == @limit
-  @expect_harshest_as_said(heard)
+  @expect_limits_as_said(heard)
   @expect_typical_as_said(heard)
   @expect_longest_as_said(heard)
 }
@@ -180,6 +260,48 @@ test "a chain of intervals takes no note over 40 cents from equal temperament" (
   session.expect_explanation_as_said(heard_in(chain.written()))
 }
 
+data FineLimits { own: [FineLimit?; 3], others: FineLimit }
+
+fn FineLimits.asked(self) -> Asked {
+  var asked = Map<Text, F64>()
+  for at, own in @own {
+    if own is some(limit) { asked[families[at]] = F64(limit) / 1000.0 }
+  }
+
+  asked[others] = F64(@others) / 1000.0
+  asked
+}
+
+fn expect_limits_kept(text: Str, heard: Heard, asked: Asked, fork: Fork) {
+  session = tune_with(text, asked, fork)
+  session.expect_pitches_as_said()
+  for (lower, upper), _ in heard { expect session.is_within_limit(lower, upper) }
+  session.expect_explanation_as_said(heard)
+}
+
+test "several limits, or else the advice, give steps that keep each interval within its own" (
+  entries: List<Entry>,
+  limits: FineLimits,
+  reference: DrawnFork,
+) {
+  set_time_limit(120s)
+  expect_limits_kept(
+    drawn.written(entries),
+    drawn.listen(entries),
+    limits.asked(),
+    reference.fork(),
+  )
+}
+
+test "a chain keeps several limits and the 40 cents" (
+  chain: Chain,
+  limits: FineLimits,
+  reference: DrawnFork,
+) {
+  set_time_limit(120s)
+  expect_limits_kept(chain.written(), heard_in(chain.written()), limits.asked(), reference.fork())
+}
+
 fn heard_in(text: Str) -> Heard {
   found = samples.intervals_in(text)
   Map.of(found, interval => ((Int(interval.lower), Int(interval.upper)), interval.time))
@@ -195,6 +317,16 @@ test "the sarabande is tuned as the explanation says, at any pitch" {
   session.expect_pitches_as_said()
   for (lower, upper), _ in heard { expect session.is_within_limit(lower, upper) }
   session.expect_explanation_as_said(heard)
+}
+
+test "the sarabande keeps several limits, even if she has to change them all" {
+  set_time_limit(120s)
+  limits = each(
+    FineLimits { own: [6_000, none, none], others: 22_000 },
+    FineLimits { own: [0, 0, 0], others: 0 },
+  )
+
+  expect_limits_kept(sarabande, heard_in(sarabande), limits.asked(), Fork { key: 57, hertz: 415.0 })
 }
 
 test "whole beats are given up where they would pass the limit" {

@@ -18,3 +18,12 @@ awk 'BEGIN {
 [ "$(grep -c '^Step ' out)" = 12 ]
 [ "$(head -n 1 out)" = 'The score has 4 voices.' ]
 sed -n 2p out | grep -q 'within your limit of 15.7 cents'
+
+# Pure intervals are impossible here, and only raising several limits helps.
+code=0
+"$PROGRAM" score --fifths 0 --major-thirds 0 --minor-thirds 0 --limit 0 > out || code=$?
+[ "$code" = 1 ]
+grep -q 'You need all of these changes' out
+
+"$PROGRAM" score --fifths 2 --major-thirds 13.7 --minor-thirds 15.7 --limit 0 > out
+[ "$(grep -c '^Step ' out)" = 12 ]

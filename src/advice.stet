@@ -9,7 +9,44 @@ pub data Advice { raised: Limits, needs_all: Bool }
 
 // What she's told to try, in order.
 pub fn Advice.changes(self, limits: Limits) -> List<(Family, Limit)> {
+  claim every family: Family {
+    every limit: Limit {
+      result.has((family, limit)) == (@raised.own(family) == limit and limits.own(family) != limit)
+    }
+  }
+
   @raised.listed().filter(((family, limit)) => limits.own(family) != limit)
+}
+
+// The rest of her limits stay as they are.
+spec fn is_smallest_tenth(
+  limit: Limit,
+  intervals: [Interval],
+  limits: Limits,
+  family: Family,
+  reference: PitchClass,
+) -> Bool {
+  limit % 100 == 0
+    and is_possible(intervals, limits.replacing(family, limit), reference)
+    and every smaller: Limit {
+      if smaller <= limit - 100 {
+        not is_possible(intervals, limits.replacing(family, smaller), reference)
+      }
+    }
+}
+
+// The family has a higher limit in `raised` than she gave it, and no lower tenth works in `trial`.
+spec fn is_raised_enough(
+  raised: Limits,
+  intervals: [Interval],
+  trial: Limits,
+  family: Family,
+  reference: PitchClass,
+) -> Bool {
+  trial.own(family) is some(hers)
+    and raised.own(family) is some(limit)
+    and limit > hers
+    and is_smallest_tenth(limit, intervals, trial, family, reference)
 }
 
 fn smallest_tenth(
@@ -18,13 +55,56 @@ fn smallest_tenth(
   family: Family,
   reference: PitchClass,
 ) -> Limit {
+  proved require limits.own(family) is not none and not is_possible(intervals, limits, reference)
+  proved require is_possible(intervals, limits.replacing(family, octave), reference)
+  claim is_smallest_tenth(result, intervals, limits, family, reference)
+  claim limits.own(family) is some(hers) and result > hers
+
   feasibility.smallest_limit_for(intervals, limits, family, reference).round_up(100)
+}
+
+spec fn is_enough_alone(
+  intervals: [Interval],
+  limits: Limits,
+  family: Family,
+  reference: PitchClass,
+) -> Bool {
+  limits.own(family) is not none and any limit: Limit {
+    is_possible(intervals, limits.replacing(family, limit), reference)
+  }
+}
+
+spec fn is_raised_alone(
+  raised: Limits,
+  intervals: [Interval],
+  limits: Limits,
+  family: Family,
+  reference: PitchClass,
+) -> Bool {
+  if is_enough_alone(intervals, limits, family, reference) {
+    is_raised_enough(raised, intervals, limits, family, reference)
+  } else {
+    raised.own(family) == limits.own(family)
+  }
 }
 
 // Raises each limit that would be enough if the rest stayed as they are.
 fn raise_each_alone(intervals: [Interval], limits: Limits, reference: PitchClass) -> Limits {
+  proved require not is_possible(intervals, limits, reference)
+  claim every family: Family {
+    is_raised_alone(result, intervals, limits, family, reference)
+  }
+
   var raised = limits
-  for family in Family.all {
+  for at, family in Family.all {
+    invariant every other: Family {
+      if Int(other) < at {
+        is_raised_alone(raised, intervals, limits, other, reference)
+      } else {
+        raised.own(other) == limits.own(other)
+      }
+    }
+
     if limits.own(family) is none { continue }
     if works(intervals, limits.replacing(family, octave), reference) {
       raised = raised.replacing(family, smallest_tenth(intervals, limits, family, reference))
@@ -36,20 +116,77 @@ fn raise_each_alone(intervals: [Interval], limits: Limits, reference: PitchClass
 
 // Makes each limit that comes after this family's as large as a limit can be.
 fn open_after(family: Family, limits: Limits) -> Limits {
-  var opened = limits
+  claim every other: Family {
+    is_open = Int(other) > Int(family) and limits.own(other) is not none
+    result.own(other) == if is_open { octave } else { limits.own(other) }
+  }
+
+  var trial = limits
   for later in Family.all {
     if Int(later) > Int(family) and limits.own(later) is not none {
-      opened = opened.replacing(later, octave)
+      trial = trial.replacing(later, octave)
     }
   }
 
-  opened
+  trial
+}
+
+// The limits before this family's are as settled, its own is hers, and the later ones are open.
+spec fn trial_for(family: Family, settled: Limits, limits: Limits) -> Limits {
+  match family {
+    :fifths => Limits {
+      fifths: limits.fifths,
+      major_thirds: opened(limits.major_thirds),
+      minor_thirds: opened(limits.minor_thirds),
+      others: octave,
+    }
+    :major_thirds => Limits {
+      fifths: settled.fifths,
+      major_thirds: limits.major_thirds,
+      minor_thirds: opened(limits.minor_thirds),
+      others: octave,
+    }
+    :minor_thirds => Limits { ..settled, minor_thirds: limits.minor_thirds, others: octave }
+    :others => Limits { ..settled, others: limits.others }
+  }
+}
+
+spec fn opened(own: Limit?) -> Limit? {
+  if own is none { none } else { octave }
+}
+
+spec fn is_settled(
+  settled: Limits,
+  intervals: [Interval],
+  limits: Limits,
+  family: Family,
+  reference: PitchClass,
+) -> Bool {
+  trial = trial_for(family, settled, limits)
+  if limits.own(family) is none or is_possible(intervals, trial, reference) {
+    settled.own(family) == limits.own(family)
+  } else {
+    is_raised_enough(settled, intervals, trial, family, reference)
+  }
 }
 
 // Raises a limit only where the later ones can't make up for it.
 fn settle_in_order(intervals: [Interval], limits: Limits, reference: PitchClass) -> Limits {
+  claim is_possible(intervals, result, reference)
+  claim every family: Family { is_settled(result, intervals, limits, family, reference) }
+
   var settled = limits
-  for family in Family.all {
+  for at, family in Family.all {
+    invariant every other: Family {
+      if Int(other) < at {
+        is_settled(settled, intervals, limits, other, reference)
+      } else {
+        settled.own(other) == limits.own(other)
+      }
+    }
+
+    invariant at == 0 or is_possible(intervals, open_after(Family.all[at - 1], settled), reference)
+
     if limits.own(family) is none { continue }
     trial = open_after(family, settled)
     if not works(intervals, trial, reference) {
@@ -60,8 +197,48 @@ fn settle_in_order(intervals: [Interval], limits: Limits, reference: PitchClass)
   settled
 }
 
+pub spec fn is_the_advice(
+  advice: Advice,
+  intervals: [Interval],
+  limits: Limits,
+  reference: PitchClass,
+) -> Bool {
+  advice.needs_all
+      == not (any family: Family { is_enough_alone(intervals, limits, family, reference) })
+    and every family: Family {
+      if advice.needs_all {
+        is_settled(advice.raised, intervals, limits, family, reference)
+      } else {
+        is_raised_alone(advice.raised, intervals, limits, family, reference)
+      }
+    }
+}
+
+// She's given something to try, and doing as she's told gets her a tuning.
+pub spec fn is_a_way_out(
+  advice: Advice,
+  intervals: [Interval],
+  limits: Limits,
+  reference: PitchClass,
+) -> Bool {
+  changes = advice.changes(limits)
+  changes.size > 0
+    and if advice.needs_all {
+      is_possible(intervals, advice.raised, reference) and every family: Family {
+        advice.raised.own(family) == limits.own(family)
+          or advice.raised.own(family) is some(limit) and changes.has((family, limit))
+      }
+    } else {
+      every (family, limit) in changes {
+        is_possible(intervals, limits.replacing(family, limit), reference)
+      }
+    }
+}
+
 pub fn find(intervals: [Interval], limits: Limits, reference: PitchClass) -> Advice {
   proved require not is_possible(intervals, limits, reference)
+  claim is_the_advice(result, intervals, limits, reference)
+  claim is_a_way_out(result, intervals, limits, reference)
 
   raised = raise_each_alone(intervals, limits, reference)
   if raised != limits { return Advice { raised, needs_all: false } }

@@ -40,7 +40,7 @@ fn is_chain(links: [Link], intervals: [Interval]) -> Bool {
 pub fn Conflict.rules_out(self, intervals: [Interval], limits: Limits) -> Bool {
   is_chain(@circle, intervals)
     and @circle[@circle.size - 1].end() == @circle[0].start()
-    and @gap() > @circle.sum(link => link.interval.limit(limits))
+    and @gap() > @circle.sum(link => i128(link.interval.limit(limits)))
 }
 
 // Returns each note's cost from the nearest note, or fails with a negative cycle.
@@ -94,7 +94,7 @@ proof fn no_tuning_past(conflict: Conflict, intervals: [Interval], limits: Limit
 proof fn rises_add_up(chain: [Link], intervals: [Interval], tuning: Tuning, limits: Limits) {
   require chain.size > 0, is_chain(chain, intervals), meets_limits(intervals, tuning, limits)
   claim tuning[chain[chain.size - 1].end()] - tuning[chain[0].start()]
-    <= chain.sum(link => link.max_rise()) + chain.sum(link => link.interval.limit(limits))
+    <= chain.sum(link => link.max_rise()) + chain.sum(link => i128(link.interval.limit(limits)))
 
   if chain.size > 1 {
     rises_add_up(chain[..chain.size - 1], intervals, tuning, limits)
@@ -103,6 +103,24 @@ proof fn rises_add_up(chain: [Link], intervals: [Interval], tuning: Tuning, limi
 
 // The smallest limit at which this circle's intervals can share its gap.
 pub fn Conflict.smallest_limit(self) -> Limit { @gap().ceil_div(@circle.size) }
+
+// With a single limit, every link can take the same share of the gap.
+proof fn shares_are_equal(chain: [Link], limit: Limit) {
+  claim chain.sum(link => i128(link.interval.limit(Limits.single(limit)))) == limit * chain.size
+
+  if chain.size > 0 { shares_are_equal(chain[..chain.size - 1], limit) }
+}
+
+// A conflict at one limit is a conflict at every limit below its smallest.
+proof fn holds_below(conflict: Conflict, intervals: [Interval], known: Limit, other: Limit) {
+  require conflict.rules_out(intervals, Limits.single(known))
+  claim known < conflict.smallest_limit()
+  claim if other < conflict.smallest_limit() { conflict.rules_out(intervals, Limits.single(other)) }
+
+  shares_are_equal(conflict.circle, known)
+  shares_are_equal(conflict.circle, other)
+  prove if other < conflict.smallest_limit() { conflict.gap() > other * conflict.circle.size }
+}
 
 // Raises the limit until no conflict is left. The last one sets the smallest limit for the score.
 pub fn worst_conflict(intervals: [Interval], limit: Limit, take first: Conflict) -> Conflict {
@@ -120,7 +138,11 @@ pub fn worst_conflict(intervals: [Interval], limit: Limit, take first: Conflict)
 
   var worst = first
   loop {
+    invariant worst.rules_out(intervals, Limits.single(limit))
+
+    proof holds_below(worst, intervals, limit, limit)
     _ = any_tuning(intervals, Limits.single(worst.smallest_limit())) catch conflict {
+      proof holds_below(conflict, intervals, worst.smallest_limit(), limit)
       worst = conflict
       continue
     }
@@ -128,6 +150,7 @@ pub fn worst_conflict(intervals: [Interval], limit: Limit, take first: Conflict)
     prove every smaller in 0..worst.smallest_limit() {
       every tuning: Tuning { not meets_limits(intervals, tuning, Limits.single(smaller)) }
     } by {
+      holds_below(worst, intervals, limit, smaller)
       no_tuning_past(worst, intervals, Limits.single(smaller))
     }
 

@@ -1,5 +1,5 @@
 // Turns a score and a request into all that the player is told.
-import ./advice
+import ./advice { Advice, is_a_way_out, is_the_advice }
 import ./counts
 import ./explanation
 import ./feasibility { Obstacle, is_the_obstacle }
@@ -63,6 +63,17 @@ pub fn write(piece: Score, wish: Request) -> Report {
         and result.sentences
           == about_voices(piece.voices)
             + explanation.of_obstacle(obstacle, wish.limits.others, piece.spelling)
+    }
+  }
+
+  // With several, she's told which to raise and how far, and that works.
+  claim if not result.is_possible and not wish.limits.is_single() {
+    found = weights.weigh(piece.sounds)
+    any remedy: Advice {
+      is_the_advice(remedy, found, wish.limits, pitch.class_of(wish.reference.key))
+        and is_a_way_out(remedy, found, wish.limits, pitch.class_of(wish.reference.key))
+        and result.sentences
+          == about_voices(piece.voices) + explanation.of_advice(remedy, wish.limits)
     }
   }
 

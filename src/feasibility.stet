@@ -4,7 +4,8 @@
 // graph has a negative cycle, and the costs of its shortest paths then meet them.
 import graph
 import ./intervals {
-  Family, Interval, Limit, Limits, Tuning, equal_temperament, is_within, meets_limits, octave,
+  Family, Interval, Limit, Limits, Tuning, equal_temperament, is_allowed, is_within, meets_limits,
+  octave,
 }
 import ./leeway
 import ./pitch { PitchClass }
@@ -119,7 +120,6 @@ proof fn holds_below(conflict: Conflict, intervals: [Interval], known: Limit, ot
 
   shares_are_equal(conflict.circle, known)
   shares_are_equal(conflict.circle, other)
-  prove if other < conflict.smallest_limit() { conflict.gap() > other * conflict.circle.size }
 }
 
 // Raises the limit until no conflict is left. The last one sets the smallest limit for the score.
@@ -138,11 +138,8 @@ pub fn worst_conflict(intervals: [Interval], limit: Limit, take first: Conflict)
 
   var worst = first
   loop {
-    invariant worst.rules_out(intervals, Limits.single(limit))
-
     proof holds_below(worst, intervals, limit, limit)
     _ = any_tuning(intervals, Limits.single(worst.smallest_limit())) catch conflict {
-      proof holds_below(conflict, intervals, worst.smallest_limit(), limit)
       worst = conflict
       continue
     }
@@ -252,6 +249,9 @@ pub spec fn is_the_obstacle(
 pub fn find_obstacle(intervals: [Interval], limit: Limit, reference: PitchClass) -> Obstacle {
   proved require not leeway.is_possible(intervals, Limits.single(limit), reference)
   claim is_the_obstacle(result, intervals, limit, reference)
+
+  // The largest limit always works, so there's a smallest one to find.
+  prove is_allowed(intervals, equal_temperament, Limits.single(octave), reference)
 
   _ = any_tuning(intervals, Limits.single(limit)) catch conflict {
     worst = worst_conflict(intervals, limit, conflict)

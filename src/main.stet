@@ -40,6 +40,7 @@ const help: List<Sentence> = [
   "The option fifths replaces that limit for fifths and fourths.",
   "The option major thirds replaces it for major thirds and minor sixths.",
   "The option minor thirds replaces it for minor thirds and major sixths.",
+  "With any of those three, the option limit covers the rest, which are called other intervals.",
   "The option reference is the note of your tuning fork, with its octave. It is normally A4.",
   "The option pitch is the frequency of that note in hertz. For A4 it is normally 415.",
   "No note is put more than 40 cents from equal temperament, and no option changes that.",

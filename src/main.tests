@@ -211,7 +211,13 @@ test "a C fork isn't taken for an A, nor an A fork for a C" with scenarios {
 test "the help is in sentences too" with scenarios {
   with_tool(() => {
     expect run_command("--help") == CommandResult { stdout: help.join("\n") + "\n" }
-    for words in ["option fifths", "option major thirds", "option minor thirds", "40 cents"] {
+    for words in [
+      "option fifths",
+      "option major thirds",
+      "option minor thirds",
+      "other intervals",
+      "40 cents",
+    ] {
       expect help.any(sentence => sentence.contains(words))
     }
   })

@@ -1,4 +1,3 @@
-import arrays
 import ./samples { Chain, DrawnLimits, Dyad, intervals_in, intervals_of, model_is_possible }
 
 // Its four minor thirds need 15.641 cents each, so neither fifths nor major thirds are enough
@@ -51,7 +50,11 @@ fn model_advice(
 
   if changes.size > 0 { return (false, changes) }
 
-  var settled = arrays.map(hers, own => own.map(_ => Limit(100_000)))
+  var settled = hers
+  for edit own in settled {
+    if own is not none { own = 100_000 }
+  }
+
   for at, family in Family.all {
     settled[at] = hers[at]
     own = hers[at] else continue

@@ -1,7 +1,10 @@
 # Notes
 
 ## Open questions about the spec
-None.
+- Can your screen reader say a voice's name that has letters outside English, such as "ténor" or
+  "Бас"? You asked for the name as you gave it, but rule 6 has always been kept by printing only
+  English letters, digits, commas, periods and spaces. So for now those are "tenor with an accent"
+  and "a symbol a symbol a symbol", and for the second only the line says which voice is meant.
 
 ## Rules that must always hold
 1. I set each of the twelve notes exactly once, from my reference or a note that I've already tuned.
@@ -16,6 +19,8 @@ None.
 6. Everything that I'm told can be spoken. Nothing depends on visual layout.
 7. No note of my tuning is more than 40 cents from equal temperament at my reference, either way.
    Exactly 40 is allowed, counting may add its twentieth of a cent, and no option changes the 40.
+8. Each voice that ends early gets exactly one warning, and I can tell which voice it means.
+9. The gap is exact: a rest of that length at the end of the voice makes its warning go away.
 
 ## Other rules
 - Harshness is an interval's distance from pure, in cents.
@@ -45,7 +50,16 @@ None.
 - With two voices or more, the first sentence says how many, before any warning, and even if the
   request is impossible. A voice with no notes counts, and so do notes or rests before any name.
 - A voice that ends before the longest gets a warning, even if it has no notes at all, and is silent
-  from there on. The warning gives the line that first names it, or else that of its first note.
+  from there on. It's compared with the first of the longest, and the warnings are in the order that
+  the voices begin.
+- A warning gives each voice's name and capitals from the line that first names it, and that line.
+  Notes or rests before any name are "the voice with no name", on the line of the first of them.
+- The gap is in the unit of my durations, and counts rests. It's a whole number, or else a fraction
+  in lowest terms, even if I wrote decimals. It has no commas, so I can type it as I hear it.
+- A name is said as I wrote it if it has only English letters, digits and periods, and not just
+  periods. Otherwise rule 6 comes first. Its symbols become words, as in "left dash hand", and one
+  that has no word is "a symbol". An accented letter is said plain, and the name then ends in "with
+  an accent".
 - Voices' names that differ by an accent are different voices. Capitals are matched by Unicode's
   usual rules, so Turkish İ and ı don't match i and I.
 - A score is read as UTF-8. Any other byte is harmless in a comment, and is refused anywhere else,

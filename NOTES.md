@@ -4,7 +4,7 @@
 - Can your screen reader say a voice's name that has letters outside English, such as "ténor" or
   "Бас"? You asked for the name as you gave it, but rule 6 has always been kept by printing only
   English letters, digits, commas, periods and spaces. So for now those are "tenor with an accent"
-  and "a symbol a symbol a symbol", and for the second only the line says which voice is meant.
+  and "symbol 1041 symbol 1072 symbol 1089", where the line is the better clue to the voice.
 
 ## Rules that must always hold
 1. I set each of the twelve notes exactly once, from my reference or a note that I've already tuned.
@@ -57,9 +57,9 @@
 - The gap is in the unit of my durations, and counts rests. It's a whole number, or else a fraction
   in lowest terms, even if I wrote decimals. It has no commas, so I can type it as I hear it.
 - A name is said as I wrote it if it has only English letters, digits and periods, and not just
-  periods. Otherwise rule 6 comes first. Its symbols become words, as in "left dash hand", and one
-  that has no word is "a symbol". An accented letter is said plain, and the name then ends in "with
-  an accent".
+  periods. Otherwise rule 6 comes first. Its symbols become words, as in "left dash hand". Other
+  Latin letters become plain ones, so ß is "ss", and "with an accent" follows if one was taken off.
+  Any other character is "symbol" and its Unicode number, in decimal.
 - Voices' names that differ by an accent are different voices. Capitals are matched by Unicode's
   usual rules, so Turkish İ and ı don't match i and I.
 - A score is read as UTF-8. Any other byte is harmless in a comment, and is refused anywhere else,

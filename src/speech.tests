@@ -18,6 +18,29 @@ test spell {
 
 test "any word can be spelled aloud" (word: Text) { expect is_speakable("It is {spell(word)}.") }
 
+test say_name {
+  "RH"           => "RH"
+  "Tenor2"       => "Tenor2"
+  "R.H."         => "R.H."
+  ".."           => "dot dot"
+  "Left-hand"    => "Left dash hand"
+  "left_hand"    => "left underscore hand"
+  "(F#)"         => "open parenthesis F hash close parenthesis"
+  "Écho"         => "Echo with an accent"
+  "te\u{301}nor" => "tenor with an accent"
+  "Flöte-2"      => "Flote dash 2 with an accent"
+  "Baß"          => "Bass"
+  "右手"         => "symbol 21491 symbol 25163"
+  "左手"         => "symbol 24038 symbol 25163"
+  "\u{1b}[1m"    => "symbol 27 symbol 91 1m"
+}
+
+test "any name can be said aloud, and is never silent" (first: Char, rest: Text) {
+  said = say_name("{first}{rest}")
+  expect is_speakable("It is {said} here.")
+  expect said.bytes.any(byte => byte.is_letter() or byte.is_digit())
+}
+
 test quantity {
   "1.000", "cent" => "1 cent"
   "2.50", "cent"  => "2.5 cents"

@@ -95,7 +95,8 @@ test "a voice that ends early is mentioned just after the number of voices" with
   with_tool(() => {
     expect run_command("-", input: "C4 1\nvoice bass\nC3 2").stdout.starts_with(
       "The score has 2 voices.\n"
-        + "Check your durations, since the voice that begins on line 1 ends before the one on line 2.\n"
+        + "Check your durations, since the voice with no name, on line 1,"
+        + " ends before the voice named bass, on line 2.\n"
     )
   })
 }
@@ -106,8 +107,19 @@ test "a score that's cut short after a voice's name gets a warning" with scenari
     expect right_hand.ends_with("voice left\n")
     expect run_command("-", input: right_hand).stdout.starts_with(
       "The score has 2 voices.\n"
-        + "Check your durations, since the voice that begins on line 12 ends before"
+        + "Check your durations, since the voice named left, on line 12, ends before"
     )
+  })
+}
+
+test "a name that can't be printed is put in words, and changes nothing else" with scenarios {
+  with_tool(() => {
+    answer = run_command("-", input: "voice Ténor\nE4 2\nvoice left-hand\nC3 1\n")
+    plain = run_command("-", input: "voice upper1\nE4 2\nvoice lower1\nC3 1\n").stdout
+    expect plain.contains("named lower1, on line 3, ends before the voice named upper1, on line 1.")
+    expect answer == CommandResult {
+      stdout: plain.replace("upper1", "Tenor with an accent").replace("lower1", "left dash hand"),
+    }
   })
 }
 

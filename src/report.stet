@@ -15,15 +15,17 @@ import ./weights
 
 pub data Report { is_possible: Bool, sentences: List<Sentence> }
 
+fn mention(voice: Voice) -> Text {
+  name = if voice.name == "" { "with no name" } else { "named {speech.say_name(voice.name)}" }
+  "the voice {name}, on line {voice.first_line}"
+}
+
 // One wrong duration shifts the rest of its voice, and with it every interval that follows.
 fn uneven_voice_warnings(voices: [Voice]) -> List<Sentence> {
   longest = voices.max_by(voice => voice.end) else return []
   var warnings = List<Sentence>()
   for voice in voices.filter(voice => voice.end < longest.end) {
-    short = "the voice that begins on line {voice.first_line}"
-    warnings.push(
-      "Check your durations, since {short} ends before the one on line {longest.first_line}."
-    )
+    warnings.push("Check your durations, since {mention(voice)}, ends before {mention(longest)}.")
   }
 
   warnings

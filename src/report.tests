@@ -427,8 +427,10 @@ test "every voice that's named and ends early gets a warning" (
   short_voices = ends.keys().filter(voice => ends[voice] < longest)
   expect warnings.size == short_voices.size
   for at, warning in warnings {
-    expect number_after("begins on line", warning) == F64(first_lines[short_voices[at]])
-    other = number_after("the one on line", warning)
-    expect ends.any((voice, end) => end == longest and F64(first_lines[voice]) == other)
+    short = short_voices[at]
+    other = ends.keys().filter(voice => ends[voice] == longest)[0]
+    expect warning
+      == "Check your durations, since the voice named v{short}, on line {first_lines[short]},"
+        + " ends before the voice named v{other}, on line {first_lines[other]}."
   }
 }

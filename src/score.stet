@@ -7,7 +7,8 @@ import ./speech { Sentence }
 // A key that's held down. Times are in ticks, which divide every duration in the score exactly.
 pub data Sound { key: KeyNumber, start: Size, end: Size } where start < end
 
-pub data Voice { first_line: Int, end: Size = 0 }
+// The name is as it was first written, and is empty for the notes before any name.
+pub data Voice { name: Text, first_line: Int, end: Size = 0 }
 pub data Score { sounds: List<Sound>, voices: List<Voice>, spelling: Spelling }
 
 pub type Mistake =
@@ -53,8 +54,10 @@ fn Reader.error(self, take mistake: Mistake) -> ScoreError { ScoreError { line: 
 
 // Goes on with the voice of this name, or begins it on this line.
 fn Reader.enter_voice(edit self, name: Str) {
-  @voice = @voice_indexes.get_or_insert(name, @voices.size)
-  if @voice == @voices.size { @voices.push(Voice { first_line: @line }) }
+  @voice = @voice_indexes.get_or_insert(unicode.name_key(name), @voices.size)
+  if @voice == @voices.size {
+    @voices.push(Voice { name: unicode.trim(name), first_line: @line })
+  }
 }
 
 fn Reader.add_entry(edit self, take keys: List<KeyNumber>, length: Fraction) {
@@ -99,14 +102,21 @@ fn without_comment(line: Str) -> Str {
 // What a byte that isn't UTF-8 is read as. With it, two different names could seem the same.
 const unreadable = "\u{fffd}"
 
+// Reads the words that follow the word "voice".
+fn Reader.read_name(edit self, words: [Str]) {
+  [name] = words else fail @error(:bad_voice_line)
+  if name.contains(unreadable) { fail @error(:unreadable_name) }
+  @enter_voice(name)
+}
+
 fn Reader.read_line(edit self, line: Str) {
   @line += 1
-  text = without_comment(line).lower_ascii()
-  match text.split_in(between_words).filter(word => word != "") {
-    ["voice", name] if name.contains(unreadable) => fail @error(:unreadable_name)
-    ["voice", name] => @enter_voice(unicode.name_key(name))
-    ["voice", ..] => fail @error(:bad_voice_line)
-    else => for entries in text.split(',') { @read_entries(entries) }
+  text = without_comment(line)
+  words = text.split_in(between_words).filter(word => word != "")
+  if words.first() is some(first) and first.equals_no_case_ascii("voice") {
+    @read_name(words[1..])
+  } else {
+    for entries in text.lower_ascii().split(',') { @read_entries(entries) }
   }
 }
 

@@ -10,7 +10,10 @@ test "notes, chords and rests follow one another" {
 test "voices start together, and one that's named again goes on from where it stopped" {
   text = "voice right\nE4 1\nvoice left\nC4 3\nVoice Right\nG4 1\n"
   expect times(text) == "52:0-1 48:0-3 55:1-2"
-  expect parse(text).voices == [Voice { first_line: 1, end: 2 }, Voice { first_line: 3, end: 3 }]
+  expect parse(text).voices == [
+    Voice { name: "right", first_line: 1, end: 2 },
+    Voice { name: "left", first_line: 3, end: 3 },
+  ]
 }
 
 test "a voice's name is the same in any capitals, and however its accents were typed" {
@@ -21,7 +24,14 @@ test "a voice's name is the same in any capitals, and however its accents were t
     ("Baß", "BASS"),
     ("Бас", "бас"),
   )
-  expect times("voice {first}\nC4 1\nvoice {again}\nE4 1") == "48:0-1 52:1-2"
+  text = "voice {first}\nC4 1\nvoice {again}\nE4 1"
+  expect times(text) == "48:0-1 52:1-2"
+  expect parse(text).voices.map(voice => voice.name) == [first]
+}
+
+test "a voice's name leaves out a comma, a comment and a space that doesn't break" {
+  text = each("VOICE LH,", "voice LH # Left", "voice LH\u{a0}")
+  expect parse(text).voices == [Voice { name: "LH", first_line: 1 }]
 }
 
 test "names that differ by an accent are two voices" {

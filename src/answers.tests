@@ -120,6 +120,7 @@ pub const misspelled_voice = """
 pub const uneven_and_impossible = """
   The score has 2 voices.
   Check your durations, since the voice named left, on line 3, ends before the voice named right, on line 1.
+  It is shorter by 1.
   This request is impossible.
   No tuning keeps every interval in the piece within your limit of 5 cents from pure.
   Try a limit of 13.7 cents or more.

@@ -8,7 +8,7 @@ pub data Fraction { numerator: Positive, denominator: Positive }
 
 fn parse_positive(digits: Str) -> Positive? { Positive.of(try digits.parse_digits(10)) }
 
-fn lowest_terms(numerator: Positive, denominator: Positive) -> Fraction {
+pub fn lowest_terms(numerator: Positive, denominator: Positive) -> Fraction {
   divisor = numerator.gcd(denominator)
   Fraction { numerator: numerator / divisor, denominator: denominator / divisor }
 }

@@ -96,7 +96,7 @@ test "a voice that ends early is mentioned just after the number of voices" with
     expect run_command("-", input: "C4 1\nvoice bass\nC3 2").stdout.starts_with(
       "The score has 2 voices.\n"
         + "Check your durations, since the voice with no name, on line 1,"
-        + " ends before the voice named bass, on line 2.\n"
+        + " ends before the voice named bass, on line 2.\nIt is shorter by 1.\n"
     )
   })
 }
@@ -107,7 +107,8 @@ test "a score that's cut short after a voice's name gets a warning" with scenari
     expect right_hand.ends_with("voice left\n")
     expect run_command("-", input: right_hand).stdout.starts_with(
       "The score has 2 voices.\n"
-        + "Check your durations, since the voice named left, on line 12, ends before"
+        + "Check your durations, since the voice named left, on line 12,"
+        + " ends before the voice named right, on line 2.\nIt is shorter by 24.\n"
     )
   })
 }

@@ -8,7 +8,7 @@ import ./intervals { Interval, Tuning, is_allowed, meets_limits }
 import ./order { Step }
 import ./pitch
 import ./request { Request }
-import ./score { Score, Voice }
+import ./score { Score, Shortfall, Voice }
 import ./solver
 import ./speech { Sentence }
 import ./weights
@@ -21,21 +21,25 @@ fn mention(voice: Voice) -> Text {
 }
 
 // One wrong duration shifts the rest of its voice, and with it every interval that follows.
-fn uneven_voice_warnings(voices: [Voice]) -> List<Sentence> {
-  longest = voices.max_by(voice => voice.end) else return []
-  var warnings = List<Sentence>()
-  for voice in voices.filter(voice => voice.end < longest.end) {
-    warnings.push("Check your durations, since {mention(voice)}, ends before {mention(longest)}.")
+fn warning(shortfall: Shortfall) -> List<Sentence> {
+  Shortfall { voice, longest, gap } = shortfall
+  size = if gap.denominator == 1 {
+    "{gap.numerator}"
+  } else {
+    "{gap.numerator} over {gap.denominator}"
   }
 
-  warnings
+  [
+    "Check your durations, since {mention(voice)}, ends before {mention(longest)}.",
+    "It is shorter by {size}.",
+  ]
 }
 
 // A misspelled name begins a voice of its own, which she can notice by their number.
-fn about_voices(voices: [Voice]) -> List<Sentence> {
-  if voices.size < 2 { return [] }
-  count: List<Sentence> = ["The score has {voices.size} voices."]
-  count + uneven_voice_warnings(voices)
+fn about_voices(piece: Score) -> List<Sentence> {
+  if piece.voices.size < 2 { return [] }
+  count: List<Sentence> = ["The score has {piece.voices.size} voices."]
+  count + piece.shortfalls().flat_map(warning)
 }
 
 spec fn suits(tuning: Tuning, steps: [Step], found: [Interval], wish: Request) -> Bool {
@@ -63,7 +67,7 @@ pub fn write(piece: Score, wish: Request) -> Report {
     any obstacle: Obstacle {
       is_the_obstacle(obstacle, found, wish.limits.others, pitch.class_of(wish.reference.key))
         and result.sentences
-          == about_voices(piece.voices)
+          == about_voices(piece)
             + explanation.of_obstacle(obstacle, wish.limits.others, piece.spelling)
     }
   }
@@ -74,8 +78,7 @@ pub fn write(piece: Score, wish: Request) -> Report {
     any remedy: Advice {
       is_the_advice(remedy, found, wish.limits, pitch.class_of(wish.reference.key))
         and is_a_way_out(remedy, found, wish.limits, pitch.class_of(wish.reference.key))
-        and result.sentences
-          == about_voices(piece.voices) + explanation.of_advice(remedy, wish.limits)
+        and result.sentences == about_voices(piece) + explanation.of_advice(remedy, wish.limits)
     }
   }
 
@@ -86,7 +89,7 @@ pub fn write(piece: Score, wish: Request) -> Report {
       any steps: List<Step> {
         suits(tuning, steps, found, wish)
           and result.sentences
-            == about_voices(piece.voices)
+            == about_voices(piece)
               + explanation.of_tuning(found, tuning, wish.limits, piece.spelling)
               + instructions.tuning_order(steps, wish.reference, piece.spelling)
               + instructions.pitches(tuning, wish.reference, piece.spelling)
@@ -95,7 +98,7 @@ pub fn write(piece: Score, wish: Request) -> Report {
   }
 
   Request { limits, reference } = wish
-  opening = about_voices(piece.voices)
+  opening = about_voices(piece)
   found = weights.weigh(piece.sounds)
   tuning = solver.solve(found, limits, pitch.class_of(reference.key)) catch _ {
     reasons = if limits.is_single() {

@@ -408,6 +408,24 @@ test "a chain that's impossible gets the smallest limit and its cause too" (
   expect_refusal_as_said(chain.written(), heard_in(chain.written()), F64(thousandths) / 1000.0)
 }
 
+// Returns each warning's two sentences.
+fn warnings_for(text: Str) -> List<(Text, Text)> {
+  said = about_voices(score.parse(text))
+  List.filled_by(said.size / 2, at => (said[2 * at + 1], said[2 * at + 2]))
+}
+
+fn gap_in(text: Str) -> Text { warnings_for(text).map(((_, gap)) => gap).join(" ") }
+
+test gap_in {
+  "C4 1/2, r 1/2\nvoice b\nC4 3"          => "It is shorter by 2."
+  "C4 0.5\nvoice b\nC4 2.0"               => "It is shorter by 3 over 2."
+  "C4 1/6\nvoice b\nC4 1/2"               => "It is shorter by 1 over 3."
+  "C4 1/3, C4 2/3\nvoice b\nC4 1"         => ""
+  "C4 1500.001\nvoice empty"              => "It is shorter by 1500001 over 1000."
+  "C4 72057594037927935\nvoice b\nC4 1"   => "It is shorter by 72057594037927934."
+  "C4 1/9223372036854775807\nvoice empty" => "It is shorter by 1 over 9223372036854775807."
+}
+
 type VoiceNumber = Int where 0 <= it < 4
 type Length = Int where 1 <= it <= 3
 
@@ -423,13 +441,14 @@ test "every voice that's named and ends early gets a warning" (
   }
 
   longest = ends.values().max() else 0
-  warnings = uneven_voice_warnings(score.parse(lines.join("\n")).voices)
+  warnings = warnings_for(lines.join("\n"))
   short_voices = ends.keys().filter(voice => ends[voice] < longest)
   expect warnings.size == short_voices.size
-  for at, warning in warnings {
+  for at, (which, gap) in warnings {
     short = short_voices[at]
     other = ends.keys().filter(voice => ends[voice] == longest)[0]
-    expect warning
+    expect gap == "It is shorter by {longest - ends[short]}."
+    expect which
       == "Check your durations, since the voice named v{short}, on line {first_lines[short]},"
         + " ends before the voice named v{other}, on line {first_lines[other]}."
   }

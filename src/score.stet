@@ -9,7 +9,28 @@ pub data Sound { key: KeyNumber, start: Size, end: Size } where start < end
 
 // The name is as it was first written, and is empty for the notes before any name.
 pub data Voice { name: Text, first_line: Int, end: Size = 0 }
-pub data Score { sounds: List<Sound>, voices: List<Voice>, spelling: Spelling }
+
+pub data Score {
+  sounds: List<Sound>,
+  voices: List<Voice>,
+  ticks_per_unit: Positive,
+  spelling: Spelling,
+}
+
+// A voice that ends early. The gap is in the unit of the score's durations.
+pub data Shortfall { voice: Voice, longest: Voice, gap: Fraction }
+
+pub fn Score.shortfalls(self) -> List<Shortfall> {
+  longest = @voices.max_by(voice => voice.end) else return []
+  var found = List<Shortfall>()
+  for voice in @voices {
+    if voice.end == longest.end { continue }
+    gap = duration.lowest_terms(longest.end - voice.end, @ticks_per_unit)
+    found.push(Shortfall { voice, longest, gap })
+  }
+
+  found
+}
 
 pub type Mistake =
   | unknown_word(Text)
@@ -159,5 +180,5 @@ pub fn parse(text: Str) -> Score {
     for key in entry.keys { sounds.push(Sound { key, start, end: voice.end }) }
   }
 
-  Score { sounds, voices: reader.voices, spelling: reader.spelling }
+  Score { sounds, voices: reader.voices, ticks_per_unit: unit, spelling: reader.spelling }
 }

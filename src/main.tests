@@ -113,6 +113,58 @@ test "a score that's cut short after a voice's name gets a warning" with scenari
   })
 }
 
+test "a short voice is named, with its gap" with scenarios {
+  with_tool(() => {
+    text = "voice right\nE4 1, G4 1\nvoice left\nC3 1, C3 1/2\n"
+    expect run_command("-", input: text)
+      == CommandResult { stdout: "{answers.short_left_hand}\n{answers.steps_for_c_major}\n" }
+  })
+}
+
+test "a short voice keeps the capitals that it was first named in" with scenarios {
+  with_tool(() => {
+    text = "voice RH\nE4 1/3, G4 1/3\nvoice LH\nC3 2\nVOICE rh\nE4 2/3\n"
+    expect run_command("-", input: text) == CommandResult {
+      stdout: "{answers.short_in_first_capitals}\n{answers.steps_for_c_major}\n",
+    }
+  })
+}
+
+test "notes before any name can be the short voice, and a decimal gap is a fraction"
+    with scenarios {
+  with_tool(() => {
+    text = "# The top line has no name.\nA4 0.25, rest 0.25\nvoice Bass\nD3 2\n"
+    expect run_command("-", input: text)
+      == CommandResult { stdout: "{answers.short_with_no_name}\n" }
+  })
+}
+
+test "the longest voice may have no name, and an empty one is short by the whole piece"
+    with scenarios {
+  with_tool(() => {
+    text = "G4 3\nvoice Tenor2\nE4 1\nvoice bass\nC3 1, rest 2\nvoice spare\n"
+    expect run_command("-", input: text)
+      == CommandResult { stdout: "{answers.two_short_voices}\n{answers.steps_for_c_major}\n" }
+  })
+}
+
+test "a short voice is compared with the first of the longest, even if it's impossible"
+    with scenarios {
+  with_tool(() => {
+    text = "voice Alto\nE4 1\nvoice Soprano\nE4 G#4 C5 2.25\nvoice Basso\nC3 1, r 5/4\n"
+    expect run_command("- --major-thirds 10", input: text)
+      == CommandResult { exit_code: 1, stdout: "{answers.short_with_several_limits}\n" }
+  })
+}
+
+test "voices that end together get no warning, however their durations are written" with scenarios {
+  with_tool(() => {
+    text = "voice right\nE4 1/3, G4 1/3, E4 1/3\nvoice left\nC3 0.5, rest 1/2\n"
+    expect run_command("-", input: text)
+      == CommandResult { stdout: "{answers.even_voices}\n{answers.steps_for_c_major}\n" }
+  })
+}
+
 test "a name that can't be printed is put in words, and changes nothing else" with scenarios {
   with_tool(() => {
     answer = run_command("-", input: "voice Ténor\nE4 2\nvoice left-hand\nC3 1\n")

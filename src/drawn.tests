@@ -99,6 +99,10 @@ pub fn total_ticks(entries: [Entry]) -> Int {
   Voice.all.map(voice => ticks_in(entries, voice)).max() else 0
 }
 
+pub fn short_voice_count(entries: [Entry]) -> Int {
+  Voice.all.count(voice => 0 < ticks_in(entries, voice) < total_ticks(entries))
+}
+
 // The ticks for which two notes sound together, by the lower one and then the upper. C is 0.
 pub type Heard = Map<(Int, Int), Int>
 

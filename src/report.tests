@@ -453,3 +453,25 @@ test "every voice that's named and ends early gets a warning" (
         + " ends before the voice named v{other}, on line {first_lines[other]}."
   }
 }
+
+test "a rest as long as the gap ends that voice's warning, and no other" (entries: List<Entry>) {
+  text = drawn.written(entries)
+  warnings = warnings_for(text)
+  expect warnings.size == drawn.short_voice_count(entries)
+  for at, (which, gap) in warnings {
+    rest = "rest {gap.trim_prefix("It is shorter by ").trim_suffix(".").replace(" over ", "/")}"
+    mended = if which.contains("since the voice with no name") {
+      (unnamed, named) = text.cut_text("\nvoice ")
+      "{unnamed}\n{rest}\nvoice {named else panic("no voice is longer")}"
+    } else {
+      "{text}\nvoice {tuner.words_after("since the voice named", which)[0]}\n{rest}"
+    }
+
+    // The rest can move the lines, and can make this voice the first of the longest.
+    others_short = (warnings[..at] + warnings[at + 1..]).map(without_lines)
+    expect warnings_for(mended).map(without_lines) == others_short
+  }
+}
+
+// Returns just the short voice's name and the gap.
+fn without_lines(said: (Text, Text)) -> Text { "{said.0.cut_text(", on line").0}. {said.1}" }

@@ -27,3 +27,12 @@ grep -q 'You need all of these changes' out
 
 "$PROGRAM" score --fifths 2 --major-thirds 13.7 --minor-thirds 15.7 --limit 0 > out
 [ "$(grep -c '^Step ' out)" = 12 ]
+
+# Every voice but the last is short, and each gets its own warning.
+awk 'BEGIN { for (voice = 1; voice <= 200000; voice++) print "voice Flûte-" voice "\nr " voice "/3" }' > score
+echo 'voice last' >> score
+echo 'C4 E4 66667' >> score
+"$PROGRAM" score > out
+[ "$(grep -c '^Check your durations' out)" = 200000 ]
+sed -n 400000p out | grep -q 'named Flute dash 200000 with an accent, on line 399999, ends before'
+[ "$(sed -n 400001p out)" = 'It is shorter by 1 over 3.' ]

@@ -9,6 +9,9 @@ pub data Fraction { numerator: Positive, denominator: Positive }
 fn parse_positive(digits: Str) -> Positive? { Positive.of(try digits.parse_digits(10)) }
 
 pub fn lowest_terms(numerator: Positive, denominator: Positive) -> Fraction {
+  claim result.numerator * denominator == numerator * result.denominator
+  claim denominator % result.denominator == 0
+
   divisor = numerator.gcd(denominator)
   Fraction { numerator: numerator / divisor, denominator: denominator / divisor }
 }

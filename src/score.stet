@@ -21,6 +21,25 @@ pub data Score {
 pub data Shortfall { voice: Voice, longest: Voice, gap: Fraction }
 
 pub fn Score.shortfalls(self) -> List<Shortfall> {
+  // Each voice that ends before some other is there once, in order, and no other voice is.
+  claim result.map(short => short.voice)
+    == @voices.filter(voice => @voices.any(other => other.end > voice.end))
+
+  // It's compared with the first of the longest.
+  claim every short in result {
+    any at in 0..@voices.size {
+      @voices[at] == short.longest
+        and @voices.all(voice => voice.end <= short.longest.end)
+        and @voices[..at].all(voice => voice.end < short.longest.end)
+    }
+  }
+
+  // A rest as long as the gap fits the score's ticks, and makes the two voices end together.
+  claim every short in result {
+    @ticks_per_unit % short.gap.denominator == 0
+      and end_time(short.voice.end, short.gap, @ticks_per_unit) == short.longest.end
+  }
+
   longest = @voices.max_by(voice => voice.end) else return []
   var found = List<Shortfall>()
   for voice in @voices {

@@ -60,9 +60,20 @@ the command. It's 101 if the output can't be written.
   as 1. Write triplets as fractions, so that they add up exactly.
 - Several notes before one duration are a chord. `rest`, or `r`, is a silence.
 - `voice` and a name of one word begin a voice. All voices start together, and one that you name
-  again goes on from where it stopped. Capitals don't matter anywhere.
+  again goes on from where it stopped. Capitals don't change what anything means.
 - With two voices or more, the first thing that you hear is how many. If it's more than you wrote, a
   name is misspelled, or some notes come before the first name.
+
+If your durations don't add up, you then hear two sentences for each voice that ends early:
+
+> Check your durations, since the voice named left, on line 3, ends before the voice named right, on
+> line 1.
+>
+> It is shorter by 1 over 2.
+
+The gap is in the unit of your durations, so `rest 1/2` at the end of that voice would make it up. A
+name has the capitals and the line where you first gave it. Symbols and accents are put in words, as
+in "left dash hand" or "tenor with an accent", and the letters of other alphabets are only numbered.
 
 ## How the tuning is chosen
 
@@ -95,6 +106,11 @@ sizes are in thousandths of a cent.
   limit how fast such a step is.
 - The explanation, the steps and the twelve pitches are all worded from that one tuning.
 
+Proved, of the voices' lengths that were found in the score:
+- Each voice that ends early is picked for a warning once, in order, and no other voice is. It's
+  compared with the first of the longest, and a rest as long as its gap would make them end together.
+  Putting that into sentences is only tested.
+
 Checked on every run, with a proof that no run can skip the check:
 - Following the counts keeps every interval that was found within its limit, and puts each note
   within a twentieth of a cent of the chosen tuning.
@@ -114,5 +130,7 @@ Only tested:
   the circle's gap. Tests compare them with the drawn score and with the tuning that the printed
   steps give. An interval's size is said to the nearest tenth, so it can differ from what you set by
   up to 0.15 cents.
+- The wording of the warnings, with the voices' names and lines, and that a gap is in lowest terms. A
+  test adds the rest that it's told of to a drawn score, and checks that just that warning goes.
 - The order and the wording of the advice. A test follows it as it's printed.
 - The exit codes, and that a run always finishes.

@@ -83,54 +83,55 @@ with no interval past its limit and no note past the 40 cents. NOTES.md has the 
 
 ## What's proved, checked and tested
 
-Proved, for every run that finishes, of the intervals that were found in the score. Pitches and pure
-sizes are in thousandths of a cent.
-- The order has twelve steps, and sets each note exactly once, from the reference or an earlier note.
-- No interval is past the limit for its kind in the chosen tuning. The search's starting point is
-  checked on every run, and it's proved to stay within the limits from there.
-- No note of the chosen tuning is more than 40 cents from equal temperament at your reference.
-  Counting may add a twentieth of a cent, as below.
-- No other tuning that keeps your limits and the 40 cents, with the same reference, suits the piece
-  better. Of those that suit it as well, none is nearer to equal temperament, by the sum of squares.
-- A request is called impossible only if no tuning keeps all your limits and the 40 cents.
-- With one limit, the suggested one works with the 40 cents, and is the smallest that does, rounded
-  up to a tenth of a cent. You're given a circle exactly when the intervals alone need that same
-  smallest limit. The circle is checked on every run, and one that passes is proved to rule out
-  every tuning.
-- With several, there's always a change to try, and following the advice gets you a tuning. The
-  changes are exactly the limits that are enough alone, each at the smallest tenth that works. You
-  need them all only if there's no such limit, and then each is raised only if the later ones can't
-  make up for it, to the smallest tenth that works.
-- You count more than six beats a second only if every order for the chosen tuning has an interval
-  that fast. That covers orders by fifths, fourths, thirds and sixths from F3 up to E4, and doesn't
-  limit how fast such a step is.
-- The explanation, the steps and the twelve pitches are all worded from that one tuning.
+The proofs and the check on the counts are about the numbers behind what you hear. They start from
+the intervals, voices and limits as the program read them, and work in thousandths of a cent.
+Reading what you wrote, and putting the answer into words, are only tested.
 
-Proved, of the voices' lengths that were found in the score:
+Proved, for every run that finishes:
+- There are twelve steps. Each note is set exactly once, from the reference or an earlier note.
+- In the chosen tuning, no interval is past its limit, and no note is more than 40 cents from equal
+  temperament at your reference.
+- No other tuning that keeps your reference, your limits and the 40 cents suits the piece better. Of
+  those that suit it as well, none is nearer to equal temperament, by the sum of squares.
+- The explanation, the steps and the twelve pitches are all made from that one tuning.
+- You count more than six beats a second only if every order for that tuning has a step that fast.
+  That covers orders by fifths, fourths, thirds and sixths from F3 up to E4. It doesn't limit how
+  fast such a step is.
+- A request is called impossible only if no tuning keeps all your limits and the 40 cents.
+- If one limit is impossible, you're offered the smallest that works, rounded up to a tenth of a
+  cent. You also get a circle of intervals that can't all keep your limit, unless the 40 cents need
+  a larger limit than the intervals alone would.
+- If several limits are impossible, you always get advice, and following it gets you a tuning. You're
+  offered each limit that would be enough if it alone were raised. If none would, you get changes to
+  make together, which raise a limit only if the later ones can't make up for it. Each new limit is
+  the smallest tenth of a cent that works.
 - Each voice that ends early is picked for a warning once, in order, and no other voice is. It's
   compared with the first of the longest, and a rest as long as its gap would make them end together.
-  Putting that into sentences is only tested.
 
-Checked on every run, with a proof that no run can skip the check:
-- Following the counts keeps every interval that was found within its limit, and puts each note
-  within a twentieth of a cent of the chosen tuning.
+Checked on every run, with a proof that no run can skip the check. If one failed, the program would
+crash rather than give you a wrong answer.
+- Following the counts keeps every interval within its limit, and puts each note within a twentieth
+  of a cent of the chosen tuning. So a note can end up that much past the 40 cents.
 - Each line that `tune` prints, even of help or an error, has only words, numbers, commas, periods
   and single spaces. That leaves out Stet's own message after a crash, or when the output can't be
   written.
+- The search for a tuning starts within your limits, and a circle really does conflict. The proofs
+  about limits and impossible requests build on these two checks.
 
 Only tested:
 - Reading the score and the options, finding and weighing the intervals, and the table of pure
-  sizes. Drawn scores with several voices are compared with a model that listens to them.
-- The arithmetic of beats, which the check on the counts and the proof about fast steps rely on. A
-  test follows the printed steps as a tuner would, from any reference that's accepted. The program
-  rounds each note to a thousandth of a cent and the test doesn't, so it allows a hundredth of a
-  cent past the limit.
-- The wording, and the numbers that are worked out for it: the number of voices, the pitches in
-  hertz, the harshest interval under each limit, the typical one, wide or narrow, the shares, and
-  the circle's gap. Tests compare them with the drawn score and with the tuning that the printed
-  steps give. An interval's size is said to the nearest tenth, so it can differ from what you set by
-  up to 0.15 cents.
-- The wording of the warnings, with the voices' names and lines, and that a gap is in lowest terms. A
-  test adds the rest that it's told of to a drawn score, and checks that just that warning goes.
-- The order and the wording of the advice. A test follows it as it's printed.
+  sizes. Random scores with several voices are compared with a model that listens to them.
+- The arithmetic of beats, which the check on the counts and the proof about fast steps rely on.
+- The words of each step, including which note it names, its count, and whether to raise or lower.
+  A test follows the printed steps as a tuner would, from any reference that's accepted. It allows a
+  hundredth of a cent past a limit, for the program's rounding.
+- The words of the explanation and the pitches, and the numbers in them: the hertz, the harshest and
+  typical intervals, wide or narrow, and the shares. Tests compare them with the score and with the
+  tuning that the printed steps give. A size is said to the nearest tenth, so it can differ from what
+  you set by up to 0.15 cents.
+- The words and the order of the advice, and of a circle and how far it misses. Tests follow them as
+  they're printed.
+- The number of voices, and the words of the warnings, with their names, lines and gaps in lowest
+  terms. A test adds the rest that it's told of to a random score, and checks that just that warning
+  goes.
 - The exit codes, and that a run always finishes.

@@ -214,6 +214,21 @@ test "a bad score is refused in sentences" with scenarios {
   })
 }
 
+test "a numbered voice, or a sharp before its letter, isn't taken for a comment" with scenarios {
+  (text, line) = each(
+    ("voice violin #1\nE4 1, F4 1\nvoice violin #2\nC4 1, A3 1\n", 1),
+    ("C4 G4 2, C4 E4 1\n#F4 D4 1\n", 2),
+    ("#Allemande\nC4 E4 1\n", 1),
+  )
+
+  with_tool(() => {
+    expect run_command("-", input: text) == refusal(
+      "On line {line} of the score, a word begins with a hash. A sharp goes after its letter,"
+        + " a voice has a name of one word, and a comment needs a space after its hash."
+    )
+  })
+}
+
 test "a voice's name in an older encoding is refused" with scenarios {
   with_tool(() => {
     // These are the Chinese for right hand and left hand, in GBK.

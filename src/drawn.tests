@@ -63,7 +63,7 @@ table Ending    | written: Str {
   line          | "\n"
   crlf          | "\r\n"
   comment       | " # not played, F#4 1\n"
-  comma_comment | ",#not played\n"
+  comma_comment | ",# not played\n"
 }
 
 type Voice = unnamed | right | left | pedal

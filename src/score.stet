@@ -130,8 +130,23 @@ fn Reader.read_entries(edit self, text: Str) {
 
 const between_words = ascii_set_where(byte => byte.is_space() or byte == ',')
 
+// Every note, rest and duration begins in one of these ways.
+spec fn may_begin_music(text: [u8], at: Int) -> Bool {
+  text.get(at) is some('a'..='z' | 'A'..='Z' | '0'..='9')
+    or (text.get(at) is some('.') and text.get(at + 1) is some('0'..='9'))
+}
+
 // A hash begins a comment only at the start of a word, since inside one it's a sharp.
 fn without_comment(line: Str) -> Str {
+  // Only the end of a line is left out, and it begins with hashes that aren't joined to any music.
+  claim if succeeds {
+    line.starts_with(result) and every at in result.size..line.size {
+      if every before in result.size..at { line[before] == '#' } {
+        line[result.size] == '#' and not may_begin_music(line.bytes, at)
+      }
+    }
+  }
+
   for at, byte in line.bytes {
     if byte == '#' and (at == 0 or between_words.has(line[at - 1])) { return line[..at] }
   }

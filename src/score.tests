@@ -1,3 +1,5 @@
+import ./drawn
+
 fn times(text: Str) -> Text {
   parse(text).sounds.map(sound => "{sound.key}:{sound.start}-{sound.end}").join(" ")
 }
@@ -66,6 +68,35 @@ test "every kind of line break ends a comment, a voice's line and an entry, and 
   text = "# Duet\nvoice a # top\nE4 1 # bar 1\n\nG4 1\nvoice b\nC4 2\n".replace("\n", line_break)
   expect times(text) == "52:0-1 55:1-2 48:0-2"
   expect parse("{text}D4{line_break}1") fails ScoreError { line: 8, mistake: :missing_duration }
+}
+
+type Hashes = Int where 1 <= it <= 3
+
+test "hashes before any word of the music are refused on its line, and harmless in a comment" (
+  entries: List<drawn.Entry>,
+  hashes: Hashes,
+  place: Size,
+) {
+  text = drawn.written(entries) + "\nC4 .5"
+  starts = List
+    .filled_by(text.size, at => at)
+    .filter(
+      at => (at == 0 or text[at - 1] is ' ' | ',' | '\n')
+        and text[at] is not ' ' | ',' | '\r' | '\n' | '#'
+    )
+  at = starts[place % starts.size]
+  slipped = "{text[..at]}{"#".repeat(hashes)}{text[at..]}"
+  lines_so_far = text[..at].split('\n').list()
+  if lines_so_far[lines_so_far.size - 1].contains("# not") or text[..at].ends_with("# ") {
+    expect times(slipped) == times(text)
+  } else {
+    expect line_refused(slipped) == lines_so_far.size
+  }
+}
+
+fn line_refused(text: Str) -> Int? {
+  _ = parse(text) catch error { return error.line }
+  none
 }
 
 fn mistake_in(line: Str) -> Mistake? {

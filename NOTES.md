@@ -5,6 +5,9 @@
   "Бас"? You asked for the name as you gave it, but rule 6 has always been kept by printing only
   English letters, digits, commas, periods and spaces. So for now those are "tenor with an accent"
   and "symbol 1041 symbol 1072 symbol 1089", where the line is the better clue to the voice.
+- Should `#.5` be refused? You asked to refuse a hash that's joined to a letter or a digit, and to
+  leave other comments alone, but `.5` is a number, so rule 10 covers it. For now a hash that's
+  joined to a point and a digit is refused too.
 
 ## Rules that must always hold
 1. I set each of the twelve notes exactly once, from my reference or a note that I've already tuned.
@@ -21,6 +24,7 @@
    Exactly 40 is allowed, counting may add its twentieth of a cent, and no option changes the 40.
 8. Each voice that ends early gets exactly one warning, and I can tell which voice it means.
 9. The gap is exact: a rest of that length at the end of the voice makes its warning go away.
+10. A hash joined to a note or a number never silently begins a comment.
 
 ## Other rules
 - Harshness is an interval's distance from pure, in cents.

@@ -47,7 +47,7 @@ the command. It's 101 if the output can't be written.
 
 ## Writing a score
 
-    # A hash at the start of a word begins a comment.
+    # A hash and a space begin a comment.
     voice right
     E4 G4 C5 1, rest 1/2, F#4 0.5
     voice left
@@ -61,6 +61,11 @@ the command. It's 101 if the output can't be written.
 - Several notes before one duration are a chord. `rest`, or `r`, is a silence.
 - `voice` and a name of one word begin a voice. All voices start together, and one that you name
   again goes on from where it stopped. Capitals don't change what anything means.
+- A hash at the start of a word begins a comment, to the end of its line. But if it, or a run of
+  hashes, is joined to an English letter or a number, the score is refused. That catches `#F4` and
+  `voice violin #1`, and `#Allemande` too. `violin#1` is a name. It can't catch a hash that has a
+  space or another character after it, so `# F4 D4 1`, `#(F4)` and the end of `voice violin # 1` are
+  still left out with no warning, and nothing inside a comment is checked.
 - With two voices or more, the first thing that you hear is how many. If it's more than you wrote, a
   name is misspelled, or some notes come before the first name.
 

@@ -51,6 +51,7 @@ const help: List<Sentence> = [
   "For a chord, write several notes before one duration. For a silence, write rest in place of a note.",
   "To begin a voice, write the word voice and a name of one word, on a line of their own.",
   "All voices start together, and one that you name again goes on from where it stopped.",
+  "To begin a comment, write a hash sign and then a space. The rest of that line is left out.",
 ]
 
 const list_of_options: Text =

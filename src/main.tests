@@ -297,6 +297,7 @@ test "the help is in sentences too" with scenarios {
       "option minor thirds",
       "other intervals",
       "40 cents",
+      "comment",
     ] {
       expect help.any(sentence => sentence.contains(words))
     }

@@ -56,6 +56,7 @@ pub type Mistake =
   | missing_duration
   | missing_notes
   | rest_in_chord
+  | joined_hash
   | bad_voice_line
   | unreadable_name
   | too_many_ticks
@@ -69,6 +70,8 @@ pub fn ScoreError.message(self) -> Sentence {
     :missing_duration => "a note or a rest has no duration after it"
     :missing_notes => "a duration has no note or rest before it"
     :rest_in_chord => "a rest and a note share one duration"
+    :joined_hash => "a word begins with a hash. A sharp goes after its letter,"
+      + " a voice has a name of one word, and a comment needs a space after its hash"
     :bad_voice_line => "the word voice needs a name of one word after it, and nothing more"
     :unreadable_name => "the name of the voice cannot be read."
       + " Use plain English letters, or save the score as UTF 8"
@@ -148,7 +151,15 @@ fn without_comment(line: Str) -> Str {
   }
 
   for at, byte in line.bytes {
-    if byte == '#' and (at == 0 or between_words.has(line[at - 1])) { return line[..at] }
+    if byte == '#' and (at == 0 or between_words.has(line[at - 1])) {
+      // It may be a sharp before its note, or the number of a voice.
+      after_hashes = line.bytes[line.skip(at, "#")..]
+      if after_hashes is ['a'..='z' | 'A'..='Z' | '0'..='9', ..] | ['.', '0'..='9', ..] {
+        fail Mistake.joined_hash
+      }
+
+      return line[..at]
+    }
   }
 
   line
@@ -166,7 +177,7 @@ fn Reader.read_name(edit self, words: [Str]) {
 
 fn Reader.read_line(edit self, line: Str) {
   @line += 1
-  text = without_comment(line)
+  text = without_comment(line) catch mistake { fail @error(mistake) }
   words = text.split_in(between_words).filter(word => word != "")
   if words.first() is some(first) and first.equals_no_case_ascii("voice") {
     @read_name(words[1..])

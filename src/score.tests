@@ -49,6 +49,15 @@ test "a comment can follow a comma directly" {
   expect times("C4 1,# bar 1\nE4 1") == "48:0-1 52:1-2"
 }
 
+test "any other hash at the start of a word begins a comment, whatever that goes on to say" {
+  comment = each("#", "###", "## Bar 1", "# #F4 1", "#\tF4", "#,F4 1", "#-1", "#...and", "#Écho")
+  expect times("C4 1 {comment}\n{comment}\nE4 1") == "48:0-1 52:1-2"
+}
+
+test "a hash inside a name is part of it" {
+  expect times("voice violin#1\nE4 1\nvoice violin#2\nC4 1") == "52:0-1 48:0-1"
+}
+
 test "triplets add up exactly" {
   expect times("C4 1/3 C4 1/3 C4 1/3\nvoice b\nE4 0.5 E4 1/2")
     == "48:0-2 48:2-4 48:4-6 52:0-3 52:3-6"
@@ -114,6 +123,11 @@ test mistake_in {
   "C4 1,5"                                     => :missing_notes
   "C4 1 1/2"                                   => :missing_notes
   "rest C4 1"                                  => :rest_in_chord
+  "C4 #F4 1"                                   => :joined_hash
+  "C4 1,##f4 1"                                => :joined_hash
+  "C4 1\t#2"                                   => :joined_hash
+  "C4 1 #.5"                                   => :joined_hash
+  "\u{feff}#Allemande"                         => :joined_hash
   "voice"                                      => :bad_voice_line
   "voice bass C3 1"                            => :bad_voice_line
   "C4 9223372036854775807"                     => :too_many_ticks

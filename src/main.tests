@@ -288,6 +288,14 @@ test "a C fork isn't taken for an A, nor an A fork for a C" with scenarios {
   })
 }
 
+test "a low C fork isn't taken for an A" with scenarios {
+  with_tool(() => {
+    expect run_command("- --pitch 466.2", input: "C4 E4 1\n") == refusal(
+      "A pitch above 450 hertz needs the reference option too, since that fork may not be an A."
+    )
+  })
+}
+
 test "the help is in sentences too" with scenarios {
   with_tool(() => {
     expect run_command("--help") == CommandResult { stdout: help.join("\n") + "\n" }

@@ -63,6 +63,9 @@ fn parse_hertz(text: Str?, key: KeyNumber) -> F64 {
 }
 
 pub fn parse(limit_texts: LimitTexts, note_text: Str?, hertz_text: Str?) -> Request {
+  // A pitch above 450 is never taken for an A unless she says so.
+  claim if succeeds and note_text is none { result.reference.hertz <= 450.0 }
+
   limits = parse_limits(limit_texts)
   note = pitch.parse_note(note_text else "A4") else fail RequestError {
     message: "The reference has to be a note and its octave, with no space, such as A4 or C5.",

@@ -46,6 +46,14 @@ test "a pitch has to suit its note" {
   }
 }
 
+test "no fork that's accepted for a C is accepted without its reference" {
+  for tenths in 3_000..7_000 {
+    hertz = "{F64(tenths) / 10.0}"
+    _ = parse(LimitTexts {}, "C5", hertz) catch _ { continue }
+    expect parse(LimitTexts {}, none, hertz) fails RequestError { .. }
+  }
+}
+
 test "another note's range is rounded inward" {
   expect parse(LimitTexts {}, "C5", each("452", "570")) succeeds
   expect parse(LimitTexts {}, "C5", each("451.95", "570.5")) fails RequestError {

@@ -25,6 +25,7 @@
 8. Each voice that ends early gets exactly one warning, and I can tell which voice it means.
 9. The gap is exact: a rest of that length at the end of the voice makes its warning go away.
 10. A hash joined to a note or a number never silently begins a comment.
+11. A pitch above 450 is never taken for an A unless I say so.
 
 ## Other rules
 - Harshness is an interval's distance from pure, in cents.
@@ -70,7 +71,8 @@
   even in a voice's name. Any of Unicode's line breaks ends a line, but a form feed is a space.
 - Durations that can't be added exactly in 56 bits are refused, and never rounded.
 - A4 is accepted from 380 to 480 hertz, ends included. For another reference, that range is moved by
-  equal semitones and rounded inward to whole hertz. Any other pitch is refused.
+  equal semitones and rounded inward to whole hertz. Any other pitch is refused by its range, even
+  if it's above 450 and I gave no reference.
 - A black key is named as the score most often spells it, and a white key by its own letter.
 - Steps use fifths, fourths, thirds and sixths, and prefer slow beats, fifths and fourths. A step
   beats more than six times a second only if every order has such a step. A count also keeps its

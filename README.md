@@ -20,8 +20,9 @@ screen reader.
 - `--reference` is the note of your fork. It's A4 unless you say.
 - `--pitch` is that note's frequency in hertz. For A4 it's 415 unless you say. Any other reference
   needs it. A4 can be from 380 to 480, and the range moves with the note, so C5 can be from 452 to
-  570. That catches a C fork if you forget `--reference`, but a fork for G or B flat can still pass
-  for an A.
+  570. A pitch above 450 needs `--reference`, even for A4. That catches any C fork in its range if
+  you forget the option. But any fork from 380 to 450 still passes for an A, such as a G at 392 or a
+  baroque B flat at 440, and a reference that you name wrongly is believed if the pitch is in range.
 - `--help` describes the options and the score. A dash in place of the file reads standard input.
 
 You hear how well the tuning suits the piece, then twelve steps from F3 up to E4, and then the

@@ -43,6 +43,7 @@ const help: List<Sentence> = [
   "With any of those three, the option limit covers the rest, which are called other intervals.",
   "The option reference is the note of your tuning fork, with its octave. It is normally A4.",
   "The option pitch is the frequency of that note in hertz. For A4 it is normally 415.",
+  "A pitch above 450 hertz needs the reference option too, even if the fork is an A.",
   "No note is put more than 40 cents from equal temperament, and no option changes that.",
   "In the score, write a note, a space and a duration, and then a comma or a new line.",
   "A note is a letter, any sharp or flat, and an octave, with no spaces. Middle C is C4.",

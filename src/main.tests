@@ -179,7 +179,7 @@ test "a name that can't be printed is put in words, and changes nothing else" wi
 test "a misspelled voice is counted, though the voices end together" with scenarios {
   with_tool(() => {
     text = "voice right\nE4 1\nvoice left\nC3 1\nvoice rihgt\nG4 1\n"
-    expect run_command("- --pitch 480", input: text)
+    expect run_command("- --reference A4 --pitch 480", input: text)
       == CommandResult { stdout: "{answers.misspelled_voice}\n" }
   })
 }
@@ -289,8 +289,13 @@ test "a C fork isn't taken for an A, nor an A fork for a C" with scenarios {
 }
 
 test "a low C fork isn't taken for an A" with scenarios {
+  (command, text) = each(
+    ("- --pitch 466.2", "C4 E4 1\n"),
+    ("- --pitch 480", "voice right\nE4 1\nvoice left\nC3 1\nvoice rihgt\nG4 1\n"),
+  )
+
   with_tool(() => {
-    expect run_command("- --pitch 466.2", input: "C4 E4 1\n") == refusal(
+    expect run_command(command, input: text) == refusal(
       "A pitch above 450 hertz needs the reference option too, since that fork may not be an A."
     )
   })
@@ -306,6 +311,7 @@ test "the help is in sentences too" with scenarios {
       "other intervals",
       "40 cents",
       "comment",
+      "above 450 hertz",
     ] {
       expect help.any(sentence => sentence.contains(words))
     }

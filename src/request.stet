@@ -24,6 +24,9 @@ const baroque_a4_hertz = 415.0
 const lowest_a4_hertz = 380.0
 const highest_a4_hertz = 480.0
 
+// A higher fork may be a B flat, or a C at a low pitch.
+const highest_assumed_a4_hertz = 450.0
+
 fn parse_limit(text: Str, name: Str) -> Limit {
   if Cents.read(text) is some(cents) and Limit.of(cents.units) is some(limit) { return limit }
   fail RequestError {
@@ -71,8 +74,13 @@ pub fn parse(limit_texts: LimitTexts, note_text: Str?, hertz_text: Str?) -> Requ
     message: "The reference has to be a note and its octave, with no space, such as A4 or C5.",
   }
 
-  Request {
-    limits,
-    reference: Reference { key: note.key, hertz: parse_hertz(hertz_text, note.key) },
+  hertz = parse_hertz(hertz_text, note.key)
+  if note_text is none and hertz > highest_assumed_a4_hertz {
+    fail RequestError {
+      message: "A pitch above 450 hertz needs the reference option too,"
+        + " since that fork may not be an A.",
+    }
   }
+
+  Request { limits, reference: Reference { key: note.key, hertz } }
 }

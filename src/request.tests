@@ -39,10 +39,17 @@ test "the first bad limit is refused by its name" {
 }
 
 test "a pitch has to suit its note" {
-  expect parse(LimitTexts {}, none, each("380", "392", "466.16", "480")) succeeds
+  expect parse(LimitTexts {}, "A4", each("380", "392", "466.16", "480")) succeeds
   refused = each("", "nan", "inf", "-415", "379.99", "480.01", "220", "523.3")
-  expect parse(LimitTexts {}, none, refused) fails RequestError {
+  expect parse(LimitTexts {}, each(none, some("A4")), refused) fails RequestError {
     message: "The pitch of A 4 has to be a number of hertz from 380 to 480.",
+  }
+}
+
+test "a pitch above 450 needs its reference" {
+  expect parse(LimitTexts {}, none, each("380", "392", "449.99", "450")) succeeds
+  expect parse(LimitTexts {}, none, each("450.001", "466.16", "4.6e2", "480")) fails RequestError {
+    message: "A pitch above 450 hertz needs the reference option too, since that fork may not be an A.",
   }
 }
 

@@ -165,6 +165,26 @@ test "voices that end together get no warning, however their durations are writt
   })
 }
 
+test "rounded triplets get a warning, even if they make the request impossible" with scenarios {
+  with_tool(() => {
+    text = "voice right\nE4 .33, E4 .33, E4 .33, G#4 2\n"
+      + "voice left\nC3 1, E3 1, E3 .33, E3 .33, E3 .33\n"
+    expect run_command("- --major-thirds 10", input: text)
+      == CommandResult { exit_code: 1, stdout: "{answers.rounded_and_impossible}\n" }
+
+    exact = run_command("- --limit 10", input: text.replace(".33", "1/3"))
+    expect exact.stdout.contains("They are all pure.") and not exact.stdout.contains("triplet")
+  })
+}
+
+test "the first rounded triplet is mentioned once, after the short voices" with scenarios {
+  with_tool(() => {
+    text = "# Not 0.33 yet.\nvoice right\nE4 1.25, rest 1/3\nG4 0.667\nvoice left\nC3 1.66\n"
+    expect run_command("- --pitch 450", input: text)
+      == CommandResult { stdout: "{answers.rounded_and_short}\n" }
+  })
+}
+
 test "a name that can't be printed is put in words, and changes nothing else" with scenarios {
   with_tool(() => {
     answer = run_command("-", input: "voice Ténor\nE4 2\nvoice left-hand\nC3 1\n")

@@ -408,9 +408,9 @@ test "a chain that's impossible gets the smallest limit and its cause too" (
   expect_refusal_as_said(chain.written(), heard_in(chain.written()), F64(thousandths) / 1000.0)
 }
 
-// Returns each warning's two sentences.
+// Returns the two sentences about each short voice.
 fn warnings_for(text: Str) -> List<(Text, Text)> {
-  said = about_voices(score.parse(text))
+  said = about_voices(score.parse(text)).filter(sentence => not sentence.contains("triplet"))
   List.filled_by(said.size / 2, at => (said[2 * at + 1], said[2 * at + 2]))
 }
 
@@ -475,3 +475,47 @@ test "a rest as long as the gap ends that voice's warning, and no other" (entrie
 
 // Returns just the short voice's name and the gap.
 fn without_lines(said: (Text, Text)) -> Text { "{said.0.cut_text(", on line").0}. {said.1}" }
+
+// Durations as she might write them, each with the same length as a fraction.
+table Written     | text: Str | fraction: Str | is_suspect: Bool {
+  third           | ".33"     | "33/100"      | true
+  long_third      | "1.3333"  | "13333/10000" | true
+  cut_two_thirds  | "0.66"    | "66/100"      | true
+  two_thirds      | ".667"    | "667/1000"    | true
+  sixth           | ".167"    | "167/1000"    | true
+  short_third     | ".3"      | "3/10"        | false
+  padded          | ".330"    | "33/100"      | false
+  across_point    | "6.7"     | "67/10"       | false
+  in_the_middle   | ".335"    | "67/200"      | false
+  whole           | "33"      | "33/1"        | false
+  below_the_slash | "1/66"    | "1/66"        | false
+}
+
+data Passage { voice: VoiceNumber, keys: [PlayedKey; 2], is_rest: Bool, length: Written }
+
+test "the first suspect decimal gets one warning with several voices, and nothing else changes" (
+  passages: List<Passage>,
+  limit: SmallCents,
+) {
+  set_time_limit(120s)
+  var as_written = "", as_fractions = ""
+  for passage in passages {
+    notes = if passage.is_rest { "r" } else { passage.keys.map(key => written_key(key)).join(" ") }
+    as_written.add("voice {passage.voice}.33\n{notes} {passage.length.text} # .67\n")
+    as_fractions.add("voice {passage.voice}.33\n{notes} {passage.length.fraction}\n")
+  }
+
+  fork = Fork { key: 57, hertz: 415.0 }
+  var expected = ask(as_fractions, F64(limit), fork)
+  expect not expected.sentences.any(sentence => sentence.contains("triplet"))
+  if Set.of(passages.map(passage => passage.voice)).size > 1
+      and passages.find_where(passage => passage.length.is_suspect) is some(first) {
+    expected.sentences.insert(
+      1 + 2 * warnings_for(as_fractions).size,
+      "On line {2 * first + 2}, a decimal may be a rounded triplet."
+        + " Write triplets as fractions, so that they add up exactly.",
+    )
+  }
+
+  expect ask(as_written, F64(limit), fork) == expected
+}

@@ -26,6 +26,7 @@
 9. The gap is exact: a rest of that length at the end of the voice makes its warning go away.
 10. A hash joined to a note or a number never silently begins a comment.
 11. A pitch above 450 is never taken for an A unless I say so.
+12. A warning never changes my tuning.
 
 ## Other rules
 - Harshness is an interval's distance from pure, in cents.
@@ -61,6 +62,7 @@
   Notes or rests before any name are "the voice with no name", on the line of the first of them.
 - The gap is in the unit of my durations, and counts rests. It's a whole number, or else a fraction
   in lowest terms, even if I wrote decimals. It has no commas, so I can type it as I hear it.
+- A rest's duration can get the warning about triplets too. A name or a comment can't.
 - A name is said as I wrote it if it has only English letters, digits and periods, and not just
   periods. Otherwise rule 6 comes first. Its symbols become words, as in "left dash hand". Other
   Latin letters become plain ones, so ß is "ss", and "with an accent" follows if one was taken off.

@@ -81,6 +81,16 @@ The gap is in the unit of your durations, so `rest 1/2` at the end of that voice
 name has the capitals and the line where you first gave it. Symbols and accents are put in words, as
 in "left dash hand" or "tenor with an accent", and the letters of other alphabets are only numbered.
 
+Rounded triplets can make notes overlap that should only touch. So with two voices or more, if the
+digits after a duration's point end in 33, 66 or 67, you then hear this, for the first such line:
+
+> On line 2, a decimal may be a rounded triplet. Write triplets as fractions, so that they add up
+> exactly.
+
+The decimal still means what it says, and the tuning is the same as without the warning. It goes only
+by those last two digits as you wrote them. So it misses a triplet written `.3`, `.7`, `.17`, `.34`
+or `.330`, and you hear it even if you meant `.33` exactly.
+
 ## How the tuning is chosen
 
 Every two keys that sound together make an interval, whose harshness is its distance from pure, in

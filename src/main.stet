@@ -49,6 +49,7 @@ const help: List<Sentence> = [
   "A note is a letter, any sharp or flat, and an octave, with no spaces. Middle C is C4.",
   "For a sharp, write a hash sign or the word sharp. For a flat, write the letter b or the word flat.",
   "A duration is a whole number, a decimal, or a fraction with a slash, in any unit that you keep to.",
+  "Write triplets as fractions, so that they add up exactly.",
   "For a chord, write several notes before one duration. For a silence, write rest in place of a note.",
   "To begin a voice, write the word voice and a name of one word, on a line of their own.",
   "All voices start together, and one that you name again goes on from where it stopped.",

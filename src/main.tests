@@ -331,6 +331,7 @@ test "the help is in sentences too" with scenarios {
       "other intervals",
       "40 cents",
       "comment",
+      "triplets as fractions",
       "above 450 hertz",
     ] {
       expect help.any(sentence => sentence.contains(words))

@@ -21,7 +21,7 @@ fn mention(voice: Voice) -> Text {
 }
 
 // One wrong duration shifts the rest of its voice, and with it every interval that follows.
-fn warning(shortfall: Shortfall) -> List<Sentence> {
+fn shortfall_warning(shortfall: Shortfall) -> List<Sentence> {
   Shortfall { voice, longest, gap } = shortfall
   size = if gap.denominator == 1 {
     "{gap.numerator}"
@@ -35,11 +35,20 @@ fn warning(shortfall: Shortfall) -> List<Sentence> {
   ]
 }
 
+// A rounded triplet shifts its voice too, though the voices may still end together.
+fn triplet_warning(piece: Score) -> List<Sentence> {
+  line = piece.rounded_line else return []
+  [
+    "On line {line}, a decimal may be a rounded triplet."
+      + " Write triplets as fractions, so that they add up exactly.",
+  ]
+}
+
 // A misspelled name begins a voice of its own, which she can notice by their number.
 fn about_voices(piece: Score) -> List<Sentence> {
   if piece.voices.size < 2 { return [] }
   count: List<Sentence> = ["The score has {piece.voices.size} voices."]
-  count + piece.shortfalls().flat_map(warning)
+  count + piece.shortfalls().flat_map(shortfall_warning) + triplet_warning(piece)
 }
 
 spec fn suits(tuning: Tuning, steps: [Step], found: [Interval], wish: Request) -> Bool {

@@ -15,6 +15,7 @@ pub data Score {
   voices: List<Voice>,
   ticks_per_unit: Positive,
   spelling: Spelling,
+  rounded_line: Int?,  // The first line with a decimal that may be a rounded triplet.
 }
 
 // A voice that ends early. The gap is in the unit of the score's durations.
@@ -91,6 +92,7 @@ type Reader {
   voices: List<Voice> = [],
   entries: List<Entry> = [],
   spelling: Spelling = Spelling.new(),
+  rounded_line: Int? = none,
 }
 
 fn Reader.error(self, take mistake: Mistake) -> ScoreError { ScoreError { line: @line, mistake } }
@@ -123,6 +125,7 @@ fn Reader.read_entries(edit self, text: Str) {
       length = duration.parse(word) else fail @error(:unknown_word(word))
       if is_rest and not keys.is_empty() { fail @error(:rest_in_chord) }
       if not is_rest and keys.is_empty() { fail @error(:missing_notes) }
+      if @rounded_line is none and duration.may_be_rounded_triplet(word) { @rounded_line = @line }
       @add_entry(replace(edit keys, []), length)
       is_rest = false
     }
@@ -225,5 +228,11 @@ pub fn parse(text: Str) -> Score {
     for key in entry.keys { sounds.push(Sound { key, start, end: voice.end }) }
   }
 
-  Score { sounds, voices: reader.voices, ticks_per_unit: unit, spelling: reader.spelling }
+  Score {
+    sounds,
+    voices: reader.voices,
+    ticks_per_unit: unit,
+    spelling: reader.spelling,
+    rounded_line: reader.rounded_line,
+  }
 }

@@ -249,6 +249,14 @@ test "a numbered voice, or a sharp before its letter, isn't taken for a comment"
   })
 }
 
+test "a no-break space gets the refusal for a voice with no name" with scenarios {
+  with_tool(() => {
+    expect run_command("-", input: "E4 1\nvoice {each("", "\u{a0}")}\nC4 1\n") == refusal(
+      "On line 2 of the score, the word voice needs a name of one word after it, and nothing more."
+    )
+  })
+}
+
 test "a voice's name in an older encoding is refused" with scenarios {
   with_tool(() => {
     // These are the Chinese for right hand and left hand, in GBK.

@@ -36,6 +36,25 @@ test "a voice's name leaves out a comma, a comment and a space that doesn't brea
   expect parse(text).voices == [Voice { name: "LH", first_line: 1 }]
 }
 
+// All of Unicode's spaces that don't end a line, and the two that have no width.
+const spaces = " \t\u{c}\u{a0}\u{1680}\u{2000}\u{2001}\u{2002}\u{2003}\u{2004}\u{2005}\u{2006}"
+  + "\u{2007}\u{2008}\u{2009}\u{200a}\u{202f}\u{205f}\u{3000}\u{200b}\u{feff}"
+
+test "a name of any spaces is refused, and one with a letter begins a voice of its own" (
+  picks: List<u8>,
+) {
+  kinds = spaces.char_list()
+  blank = picks.map(pick => "{kinds[pick % kinds.size]}").join("")
+  for last in kinds {
+    expect parse("E4 1\nvoice {blank}{last}\nC4 1") fails ScoreError {
+      line: 2,
+      mistake: :bad_voice_line,
+    }
+
+    expect times("E4 1\nvoice {last}a{last}\nC4 1") == "52:0-1 48:0-1"
+  }
+}
+
 test "names that differ by an accent are two voices" {
   expect times("voice écho\nC4 1\nvoice echo\nE4 1") == "48:0-1 52:0-1"
 }

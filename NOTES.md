@@ -67,6 +67,8 @@
   periods. Otherwise rule 6 comes first. Its symbols become words, as in "left dash hand". Other
   Latin letters become plain ones, so ß is "ss", and "with an accent" follows if one was taken off.
   Any other character is "symbol" and its Unicode number, in decimal.
+- A name made only of spaces is refused as a bare `voice` is. That covers all of Unicode's white
+  space, and the spaces of zero width, U+200B and U+FEFF.
 - Voices' names that differ by an accent are different voices. Capitals are matched by Unicode's
   usual rules, so Turkish İ and ı don't match i and I.
 - A score is read as UTF-8. Any other byte is harmless in a comment, and is refused anywhere else,

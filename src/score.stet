@@ -171,9 +171,15 @@ fn without_comment(line: Str) -> Str {
 // What a byte that isn't UTF-8 is read as. With it, two different names could seem the same.
 const unreadable = "\u{fffd}"
 
+// Unicode doesn't count its two spaces of zero width as white space.
+fn is_any_space(character: Char) -> Bool {
+  character.is_space() or character is '\u{200b}' | '\u{feff}'
+}
+
 // Reads the words that follow the word "voice".
 fn Reader.read_name(edit self, words: [Str]) {
   [name] = words else fail @error(:bad_voice_line)
+  if name.chars.all(is_any_space) { fail @error(:bad_voice_line) }
   if name.contains(unreadable) { fail @error(:unreadable_name) }
   @enter_voice(name)
 }

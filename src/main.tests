@@ -257,6 +257,24 @@ test "a no-break space gets the refusal for a voice with no name" with scenarios
   })
 }
 
+test "zeros at the end of a decimal change nothing" with scenarios {
+  with_tool(() => {
+    text = "## Bar 1, where #F4 would be a slip\nvoice violin#1\n"
+      + "C4 E4 {each(".5", ".50000000000000000000")} # a half\n#\n"
+    expect run_command("- --reference A4 --pitch 466.2", input: text)
+      == CommandResult { stdout: "{answers.long_decimal_from_a_high_a}\n" }
+  })
+}
+
+test "a decimal with too many digits is called too finely divided" with scenarios {
+  with_tool(() => {
+    expect run_command("-", input: "C4 E4 .33333333333333333333\n") == refusal(
+      "On line 1 of the score, the durations become too long or too finely divided"
+        + " to add up exactly."
+    )
+  })
+}
+
 test "a voice's name in an older encoding is refused" with scenarios {
   with_tool(() => {
     // These are the Chinese for right hand and left hand, in GBK.

@@ -1,3 +1,4 @@
+import big
 import ./drawn
 
 fn times(text: Str) -> Text {
@@ -155,3 +156,53 @@ test mistake_in {
 }
 
 expect parse("C4 1\n\nD4\nE4 1") fails ScoreError { line: 3, mistake: :missing_duration }
+
+// Runs of one digit reach long numbers, and numbers that begin or end with many zeros.
+type Digit = Int where 0 <= it <= 9
+type RunSize = Int where 1 <= it <= 24
+type Digits = List<(Digit, RunSize)> where it.size <= 3
+
+fn typed(runs: Digits) -> Text { runs.map(((digit, size)) => "{digit}".repeat(size)).join("") }
+
+fn number(digits: Str) -> big.Integer {
+  big.Integer.parse_decimal("0{digits}") else panic("they're digits")
+}
+
+fn expect_read_as(word: Str, above: Str, below: Str) {
+  if number(above).is_zero() or number(below).is_zero() {
+    expect mistake_in("C4 {word}") == :unknown_word(word)
+    return
+  }
+
+  piece = parse("C4 {word}") catch error {
+    expect error == ScoreError { line: 1, mistake: :too_many_ticks }
+    expect number(above).decimal().size > 16 or number(below).decimal().size > 18
+    return
+  }
+
+  expect number(below).mul_int(piece.sounds[0].end) == number(above).mul_int(piece.ticks_per_unit)
+}
+
+test "a duration above zero is read exactly, or else is refused for its size" (
+  first: Digits,
+  second: Digits,
+) {
+  (left, right) = (typed(first), typed(second))
+  expect_read_as("0{left}", left, "1")
+  expect_read_as("{left}/{right}", left, right)
+  expect_read_as("{left}.{right}1", "{left}{right}1", "10" + "0".repeat(right.size))
+}
+
+test "zeros at the end of any decimal change nothing" (
+  whole: Digits,
+  places: Digits,
+  zeros: RunSize,
+) {
+  short = if places.is_empty() { "0{typed(whole)}" } else { "{typed(whole)}.{typed(places)}" }
+  padded = "{typed(whole)}.{typed(places)}{"0".repeat(zeros)}"
+  match mistake_in("C4 {short}") {
+    none => expect parse("C4 {padded}") == parse("C4 {short}")
+    some(:unknown_word(_)) => expect mistake_in("C4 {padded}") == :unknown_word(padded)
+    some(mistake) => expect mistake_in("C4 {padded}") == mistake
+  }
+}

@@ -74,6 +74,9 @@
 - A score is read as UTF-8. Any other byte is harmless in a comment, and is refused anywhere else,
   even in a voice's name. Any of Unicode's line breaks ends a line, but a form feed is a space.
 - Durations that can't be added exactly in 56 bits are refused, and never rounded.
+- Zeros at the end of a decimal don't change its length. Without them, a decimal with over 18 places
+  is refused as too long or too finely divided. So is any duration above zero whose digits, or those
+  on either side of its slash, don't fit in 63 bits, even if its lowest terms would.
 - A4 is accepted from 380 to 480 hertz, ends included. For another reference, that range is moved by
   equal semitones and rounded inward to whole hertz. Any other pitch is refused by its range, even
   if it's above 450 and I gave no reference.

@@ -122,7 +122,13 @@ fn Reader.read_entries(edit self, text: Str) {
       keys.push(note.key)
       @spelling.record(note)
     } else {
-      length = duration.parse(word) else fail @error(:unknown_word(word))
+      length = duration.parse(word) catch error {
+        fail @error(match error {
+          :not_a_duration => :unknown_word(word)
+          :too_many_digits => :too_many_ticks
+        })
+      }
+
       if is_rest and not keys.is_empty() { fail @error(:rest_in_chord) }
       if not is_rest and keys.is_empty() { fail @error(:missing_notes) }
       if @rounded_line is none and duration.may_be_rounded_triplet(word) { @rounded_line = @line }

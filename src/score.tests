@@ -150,6 +150,9 @@ test mistake_in {
   "\u{feff}#Allemande"                         => :joined_hash
   "voice"                                      => :bad_voice_line
   "voice bass C3 1"                            => :bad_voice_line
+  "C4 99999999999999999999/0"                  => :unknown_word("99999999999999999999/0")
+  "C4 99999999999999999999x"                   => :unknown_word("99999999999999999999x")
+  "C4 1/99999999999999999999"                  => :too_many_ticks
   "C4 9223372036854775807"                     => :too_many_ticks
   "C4 1/4294967311, C4 1/4294967357"           => :too_many_ticks
   "C4 72057594037927935, C4 72057594037927935" => :too_many_ticks
@@ -201,7 +204,8 @@ test "zeros at the end of any decimal change nothing" (
   short = if places.is_empty() { "0{typed(whole)}" } else { "{typed(whole)}.{typed(places)}" }
   padded = "{typed(whole)}.{typed(places)}{"0".repeat(zeros)}"
   match mistake_in("C4 {short}") {
-    none => expect parse("C4 {padded}") == parse("C4 {short}")
+    // Only the warning about triplets goes by the digits as they're written.
+    none => expect parse("C4 {padded}") == Score { ..parse("C4 {short}"), rounded_line: none }
     some(:unknown_word(_)) => expect mistake_in("C4 {padded}") == :unknown_word(padded)
     some(mistake) => expect mistake_in("C4 {padded}") == mistake
   }

@@ -1,10 +1,6 @@
 # Notes
 
 ## Open questions about the spec
-- Can your screen reader say a voice's name that has letters outside English, such as "ténor" or
-  "Бас"? You asked for the name as you gave it, but rule 6 has always been kept by printing only
-  English letters, digits, commas, periods and spaces. So for now those are "tenor with an accent"
-  and "symbol 1041 symbol 1072 symbol 1089", where the line is the better clue to the voice.
 - Should `#.5` be refused? You asked to refuse a hash that's joined to a letter or a digit, and to
   leave other comments alone, but `.5` is a number, so rule 10 covers it. For now a hash that's
   joined to a point and a digit is refused too.
@@ -65,8 +61,10 @@
 - A rest's duration can get the warning about triplets too. A name or a comment can't.
 - A name is said as I wrote it if it has only English letters, digits and periods, and not just
   periods. Otherwise rule 6 comes first. Its symbols become words, as in "left dash hand". Other
-  Latin letters become plain ones, so ß is "ss", and "with an accent" follows if one was taken off.
-  Any other character is "symbol" and its Unicode number, in decimal.
+  Latin letters become plain ones if they have a plain form, so ß is "ss", and "with an accent"
+  follows if one was taken off. Any other character is "symbol" and its Unicode number, in decimal.
+  That includes a letter with no plain form, such as Þ, and an accent that Unicode can't join to its
+  letter, such as the second on Ọ̀.
 - A name made only of spaces is refused as a bare `voice` is. That covers all of Unicode's white
   space, and the spaces of zero width, U+200B and U+FEFF.
 - Voices' names that differ by an accent are different voices. Capitals are matched by Unicode's

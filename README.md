@@ -79,7 +79,8 @@ If your durations don't add up, you then hear two sentences for each voice that 
 
 The gap is in the unit of your durations, so `rest 1/2` at the end of that voice would make it up. A
 name has the capitals and the line where you first gave it. Symbols and accents are put in words, as
-in "left dash hand" or "tenor with an accent", and the letters of other alphabets are only numbered.
+in "left dash hand" or "tenor with an accent". The letters of other alphabets are only numbered, and
+so is a letter or an accent with no plain form, so Þ is "symbol 222". The line tells you the voice.
 
 Rounded triplets can make notes overlap that should only touch. So with two voices or more, if the
 digits after a duration's point end in 33, 66 or 67, you then hear this, for the first such line:

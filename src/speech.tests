@@ -19,20 +19,22 @@ test spell {
 test "any word can be spelled aloud" (word: Text) { expect is_speakable("It is {spell(word)}.") }
 
 test say_name {
-  "RH"           => "RH"
-  "Tenor2"       => "Tenor2"
-  "R.H."         => "R.H."
-  ".."           => "dot dot"
-  "Left-hand"    => "Left dash hand"
-  "left_hand"    => "left underscore hand"
-  "(F#)"         => "open parenthesis F hash close parenthesis"
-  "Écho"         => "Echo with an accent"
-  "te\u{301}nor" => "tenor with an accent"
-  "Flöte-2"      => "Flote dash 2 with an accent"
-  "Baß"          => "Bass"
-  "右手"         => "symbol 21491 symbol 25163"
-  "左手"         => "symbol 24038 symbol 25163"
-  "\u{1b}[1m"    => "symbol 27 symbol 91 1m"
+  "RH"                 => "RH"
+  "Tenor2"             => "Tenor2"
+  "R.H."               => "R.H."
+  ".."                 => "dot dot"
+  "Left-hand"          => "Left dash hand"
+  "left_hand"          => "left underscore hand"
+  "(F#)"               => "open parenthesis F hash close parenthesis"
+  "Écho"               => "Echo with an accent"
+  "te\u{301}nor"       => "tenor with an accent"
+  "Flöte-2"            => "Flote dash 2 with an accent"
+  "Baß"                => "Bass"
+  "Þriðja"             => "symbol 222 ridja"
+  "\u{1ecc}\u{300}kan" => "O symbol 768 kan with an accent"
+  "右手"               => "symbol 21491 symbol 25163"
+  "左手"               => "symbol 24038 symbol 25163"
+  "\u{1b}[1m"          => "symbol 27 symbol 91 1m"
 }
 
 test "any name can be said aloud, and is never silent" (first: Char, rest: Text) {

@@ -36,3 +36,21 @@ echo 'C4 E4 66667' >> score
 [ "$(grep -c '^Check your durations' out)" = 200000 ]
 sed -n 400000p out | grep -q 'named Flute dash 200000 with an accent, on line 399999, ends before'
 [ "$(sed -n 400001p out)" = 'It is shorter by 1 over 3.' ]
+
+# A duration and a run of hashes can each be a million characters long.
+million() { awk -v one="$1" 'BEGIN { for (at = 0; at < 1000000; at++) printf "%s", one }'; }
+echo "C4 E4 .5$(million 0) $(million '#')" > score
+"$PROGRAM" score > out
+echo 'C4 E4 .5' | "$PROGRAM" - | cmp - out
+
+expect_refusal() {
+  code=0
+  "$PROGRAM" score 2> err || code=$?
+  [ "$code" = 2 ]
+  grep -q "$1" err
+}
+
+echo "C4 E4 .$(million 3)" > score
+expect_refusal 'too finely divided'
+echo "$(million '#')F4 1" > score
+expect_refusal 'begins with a hash'

@@ -58,7 +58,8 @@ the command. It's 101 if the output can't be written.
 - A note is a letter, any accidental, and an octave from 0 to 9. Middle C is C4. A sharp is `#`, `♯`
   or `sharp`, and a flat is `b`, `♭` or `flat`, as in `Bflat3`. Doubles are `##` or `x`, and `bb`.
 - A duration is a whole number, a decimal or a fraction, in any one unit, so 2 lasts twice as long
-  as 1. Write triplets as fractions, so that they add up exactly.
+  as 1. Write triplets as fractions, so that they add up exactly. Zeros at the end of a decimal
+  don't change its length, and a duration with too many digits to use is refused.
 - Several notes before one duration are a chord. `rest`, or `r`, is a silence.
 - `voice` and a name of one word begin a voice. All voices start together, and one that you name
   again goes on from where it stopped. Capitals don't change what anything means.
@@ -88,9 +89,9 @@ digits after a duration's point end in 33, 66 or 67, you then hear this, for the
 > On line 2, a decimal may be a rounded triplet. Write triplets as fractions, so that they add up
 > exactly.
 
-The decimal still means what it says, and the tuning is the same as without the warning. It goes only
-by those last two digits as you wrote them. So it misses a triplet written `.3`, `.7`, `.17`, `.34`
-or `.330`, and you hear it even if you meant `.33` exactly.
+The decimal still means what it says, and the tuning is the same as without the warning. It
+goes only by those last two digits as you wrote them. So it misses a triplet written `.3`, `.7`,
+`.17`, `.34` or `.330`, and you hear it even if you meant `.33` exactly.
 
 ## How the tuning is chosen
 
@@ -102,7 +103,8 @@ with no interval past its limit and no note past the 40 cents. NOTES.md has the 
 
 The proofs and the check on the counts are about the numbers behind what you hear. They start from
 the intervals, voices and limits as the program read them, and work in thousandths of a cent.
-Reading what you wrote, and putting the answer into words, are only tested.
+Reading what you wrote, apart from the two rules that end this first list, and putting the answer
+into words, are only tested.
 
 Proved, for every run that finishes:
 - There are twelve steps. Each note is set exactly once, from the reference or an earlier note.
@@ -124,6 +126,9 @@ Proved, for every run that finishes:
   the smallest tenth of a cent that works.
 - Each voice that ends early is picked for a warning once, in order, and no other voice is. It's
   compared with the first of the longest, and a rest as long as its gap would make them end together.
+- What's left out of a line as a comment always begins with a hash, and never with hashes that are
+  joined to an English letter or a number.
+- If no reference was read from your options, the pitch that's used is never above 450 hertz.
 
 Checked on every run, with a proof that no run can skip the check. If one failed, the program would
 crash rather than give you a wrong answer.
@@ -138,6 +143,9 @@ crash rather than give you a wrong answer.
 Only tested:
 - Reading the score and the options, finding and weighing the intervals, and the table of pure
   sizes. Random scores with several voices are compared with a model that listens to them.
+- Which scores and pitches are refused, and the words and the line of each refusal. Tests put hashes
+  before any word of a random score, make names of every kind of space, and compare long durations
+  with exact arithmetic.
 - The arithmetic of beats, which the check on the counts and the proof about fast steps rely on.
 - The words of each step, including which note it names, its count, and whether to raise or lower.
   A test follows the printed steps as a tuner would, from any reference that's accepted. It allows a
@@ -151,4 +159,6 @@ Only tested:
 - The number of voices, and the words of the warnings, with their names, lines and gaps in lowest
   terms. A test adds the rest that it's told of to a random score, and checks that just that warning
   goes.
+- The warning about triplets, and that it changes nothing else. A test writes a random score with
+  decimals and with the same lengths as fractions, and the two reports differ only by that warning.
 - The exit codes, and that a run always finishes.

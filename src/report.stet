@@ -44,7 +44,8 @@ fn triplet_warning(piece: Score) -> List<Sentence> {
   ]
 }
 
-// A misspelled name begins a voice of its own, which she can notice by their number.
+// A misspelled name begins a voice of its own, which she can notice by their number. A lone voice
+// needs no warning, since it has no other to fall out of step with.
 fn about_voices(piece: Score) -> List<Sentence> {
   if piece.voices.size < 2 { return [] }
   count: List<Sentence> = ["The score has {piece.voices.size} voices."]

@@ -64,10 +64,10 @@ the command. It's 101 if the output can't be written.
 - `voice` and a name of one word begin a voice. All voices start together, and one that you name
   again goes on from where it stopped. Capitals don't change what anything means.
 - A hash at the start of a word begins a comment, to the end of its line. But if it, or a run of
-  hashes, is joined to an English letter or a number, the score is refused. That catches `#F4` and
-  `voice violin #1`, and `#Allemande` too. `violin#1` is a name. It can't catch a hash that has a
-  space or another character after it, so `# F4 D4 1`, `#(F4)` and the end of `voice violin # 1` are
-  still left out with no warning, and nothing inside a comment is checked.
+  hashes, is joined to an English letter or a number, the score is refused. That catches `#F4`,
+  `#.5` and `voice violin #1`, and `#Allemande` too. `violin#1` is a name. It can't catch a hash
+  that has a space or another character after it, so `# F4 D4 1`, `#(F4)` and the end of
+  `voice violin # 1` are still left out with no warning, and nothing inside a comment is checked.
 - With two voices or more, the first thing that you hear is how many. If it's more than you wrote, a
   name is misspelled, or some notes come before the first name.
 
@@ -96,8 +96,9 @@ goes only by those last two digits as you wrote them. So it misses a triplet wri
 ## How the tuning is chosen
 
 Every two keys that sound together make an interval, whose harshness is its distance from pure, in
-cents. The command minimizes the sum of each interval's time multiplied by its harshness squared,
-with no interval past its limit and no note past the 40 cents. NOTES.md has the finer rules.
+cents. Notes that only follow one another make none, so no limit applies to them. The command
+minimizes the sum of each interval's time multiplied by its harshness squared, with no interval past
+its limit and no note past the 40 cents. NOTES.md has the finer rules.
 
 ## What's proved, checked and tested
 

@@ -1,3 +1,6 @@
+import server/scenarios
+import ./command { refused, run_tune }
+
 test "the defaults are 22 cents and baroque pitch" {
   expect parse(LimitTexts {}, none, none)
     == Request { limits: Limits.single(22_000), reference: Reference { key: 57, hertz: 415.0 } }
@@ -83,3 +86,8 @@ test "every key accepts the whole hertz that would put A4 from 380 to 480" {
 }
 
 expect parse(LimitTexts {}, each("C5", "A3", "A", "H4"), none) fails RequestError { .. }
+
+test "a reference other than A4 needs its pitch" with scenarios {
+  expect run_tune("- --reference C5", input: "C4 E4 1\n")
+    == refused("A reference other than A 4 needs the pitch option too.")
+}

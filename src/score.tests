@@ -1,4 +1,6 @@
 import big
+import server/scenarios
+import ./command { refused, run_tune }
 import ./drawn
 
 fn times(text: Str) -> Text {
@@ -209,4 +211,28 @@ test "zeros at the end of any decimal change nothing" (
     some(:unknown_word(_)) => expect mistake_in("C4 {padded}") == :unknown_word(padded)
     some(mistake) => expect mistake_in("C4 {padded}") == mistake
   }
+}
+
+test "an underscore in a misspelled word is only called a symbol" with scenarios {
+  expect run_tune("-", input: "C4 E4 1\nleft_hand 1\n") == refused(
+    "On line 2 of the score, a word is not a note with its octave, a rest, or a duration above zero."
+      + " It is spelled L, E, F, T, a symbol, H, A, N, D."
+  )
+}
+
+test "a hash that's joined to a point and a digit is refused" with scenarios {
+  expect run_tune("-", input: "C4 E4 1 #.5\n") == refused(
+    "On line 1 of the score, a word begins with a hash. A sharp goes after its letter,"
+      + " a voice has a name of one word, and a comment needs a space after its hash."
+  )
+}
+
+test "a rest can't be in a chord" with scenarios {
+  expect run_tune("-", input: "C4 rest 1\n")
+    == refused("On line 1 of the score, a rest and a note share one duration.")
+}
+
+test "a score with no notes is refused" with scenarios {
+  expect run_tune("-", input: "# Nothing yet.\nvoice right\nrest 4\n")
+    == refused("The score has no notes.")
 }

@@ -5,9 +5,10 @@
 import cli
 import io
 import system
+import ./mistakes { ScoreError }
 import ./report { Report }
 import ./request { LimitTexts, RequestError }
-import ./score { ScoreError }
+import ./score
 import ./speech { Sentence }
 
 // Every line that this code prints is a speakable sentence, and it has no other way to reach her.

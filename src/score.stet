@@ -1,8 +1,9 @@
 // Reads a score, and works out when each note sounds. README.md describes the format.
 import unicode
+import ./cleanup
 import ./duration { Fraction, Positive }
+import ./mistakes { Mistake, ScoreError }
 import ./pitch { KeyNumber, Spelling }
-import ./speech { Sentence }
 
 // A key that's held down. Times are in ticks, which divide every duration in the score exactly.
 pub data Sound { key: KeyNumber, start: Size, end: Size } where start < end
@@ -50,36 +51,6 @@ pub fn Score.shortfalls(self) -> List<Shortfall> {
   }
 
   found
-}
-
-pub type Mistake =
-  | unknown_word(Text)
-  | missing_duration
-  | missing_notes
-  | rest_in_chord
-  | joined_hash
-  | bad_voice_line
-  | unreadable_name
-  | too_many_ticks
-
-pub data ScoreError { line: Int, mistake: Mistake }
-
-pub fn ScoreError.message(self) -> Sentence {
-  problem = match @mistake {
-    :unknown_word(word) => "a word is not a note with its octave, a rest, or a duration above zero."
-      + " It is spelled {speech.spell(word)}"
-    :missing_duration => "a note or a rest has no duration after it"
-    :missing_notes => "a duration has no note or rest before it"
-    :rest_in_chord => "a rest and a note share one duration"
-    :joined_hash => "a word begins with a hash. A sharp goes after its letter,"
-      + " a voice has a name of one word, and a comment needs a space after its hash"
-    :bad_voice_line => "the word voice needs a name of one word after it, and nothing more"
-    :unreadable_name => "the name of the voice cannot be read."
-      + " Use plain English letters, or save the score as UTF 8"
-    :too_many_ticks => "the durations become too long or too finely divided to add up exactly"
-  }
-
-  "On line {@line} of the score, {problem}."
 }
 
 // A note, a chord, or a rest if it has no keys.
@@ -140,40 +111,6 @@ fn Reader.read_entries(edit self, text: Str) {
   if is_rest or not keys.is_empty() { fail @error(:missing_duration) }
 }
 
-const between_words = ascii_set_where(byte => byte.is_space() or byte == ',')
-
-// Every note, rest and duration begins in one of these ways.
-spec fn may_begin_music(text: [u8], at: Int) -> Bool {
-  text.get(at) is some('a'..='z' | 'A'..='Z' | '0'..='9')
-    or (text.get(at) is some('.') and text.get(at + 1) is some('0'..='9'))
-}
-
-// A hash begins a comment only at the start of a word, since inside one it's a sharp.
-fn without_comment(line: Str) -> Str {
-  // Only the end of a line is left out, and it begins with hashes that aren't joined to any music.
-  claim if succeeds {
-    line.starts_with(result) and every at in result.size..line.size {
-      if every before in result.size..at { line[before] == '#' } {
-        line[result.size] == '#' and not may_begin_music(line.bytes, at)
-      }
-    }
-  }
-
-  for at, byte in line.bytes {
-    if byte == '#' and (at == 0 or between_words.has(line[at - 1])) {
-      // It may be a sharp before its note, or the number of a voice.
-      after_hashes = line.bytes[line.skip(at, "#")..]
-      if after_hashes is ['a'..='z' | 'A'..='Z' | '0'..='9', ..] | ['.', '0'..='9', ..] {
-        fail Mistake.joined_hash
-      }
-
-      return line[..at]
-    }
-  }
-
-  line
-}
-
 // What a byte that isn't UTF-8 is read as. With it, two different names could seem the same.
 const unreadable = "\u{fffd}"
 
@@ -192,8 +129,8 @@ fn Reader.read_name(edit self, words: [Str]) {
 
 fn Reader.read_line(edit self, line: Str) {
   @line += 1
-  text = without_comment(line) catch mistake { fail @error(mistake) }
-  words = text.split_in(between_words).filter(word => word != "")
+  text = cleanup.cut_comment_or_refuse(line) catch mistake { fail @error(mistake) }
+  words = text.split_in(cleanup.between_words).filter(word => word != "")
   if words.first() is some(first) and first.equals_no_case_ascii("voice") {
     @read_name(words[1..])
   } else {
@@ -218,17 +155,9 @@ fn end_time(start: Size, length: Fraction, unit: Positive) -> Size? {
   Size.of(try start.checked_add(ticks))
 }
 
-// Editors show each of these as a new line, so a comment mustn't run on past one.
-const line_breaks = ["\r\n", "\r", "\u{b}", "\u{85}", "\u{2028}", "\u{2029}"]
-
-fn with_line_feeds(take text: Text) -> Text {
-  for line_break in line_breaks { text = text.replace(line_break, "\n") }
-  text
-}
-
 pub fn parse(text: Str) -> Score {
   var reader = Reader {}
-  for line in with_line_feeds(text.trim_prefix("\u{feff}")).lines() { reader.read_line(line) }
+  for line in cleanup.normalize(text).lines() { reader.read_line(line) }
 
   unit = ticks_per_unit(reader.entries)
   var sounds = List<Sound>()

@@ -6,9 +6,9 @@ import cli
 import io
 import system
 import ./mistakes { ScoreError }
+import ./notation
 import ./report { Report }
 import ./request { LimitTexts, RequestError }
-import ./score
 import ./speech { Sentence }
 
 // Every line that this code prints is a speakable sentence, and it has no other way to reach her.
@@ -88,7 +88,7 @@ fn run(options: Options) -> Report {
   wish = request.parse(limits, options.reference, options.pitch)
 
   // A comment in an older encoding is harmless, and anywhere else a bad byte spoils its word.
-  piece = score.parse(io.reader_or_stdin(options.score.path()).read_all().utf8_lossy())
+  piece = notation.parse(io.reader_or_stdin(options.score.path()).read_all().utf8_lossy())
   if piece.sounds.is_empty() { fail EmptyScore {} }
   report.write(piece, wish)
 }

@@ -1,5 +1,6 @@
 // These tests judge a report by following its steps, as the harpsichordist would.
 import ./drawn { Entry, Heard, written_key }
+import ./notation
 import ./samples { Chain }
 import ./tuner { Strings, key_after, number_after }
 
@@ -48,7 +49,7 @@ fn ask_with(text: Str, asked: Asked, fork: Fork) -> Report {
     others: "{asked[others]}",
   }
 
-  write(score.parse(text), request.parse(typed, written_key(fork.key), "{fork.hertz}"))
+  write(notation.parse(text), request.parse(typed, written_key(fork.key), "{fork.hertz}"))
 }
 
 fn ask(text: Str, limit: F64, fork: Fork) -> Report { ask_with(text, single(limit), fork) }
@@ -410,7 +411,7 @@ test "a chain that's impossible gets the smallest limit and its cause too" (
 
 // Returns the two sentences about each short voice.
 fn warnings_for(text: Str) -> List<(Text, Text)> {
-  said = about_voices(score.parse(text)).filter(sentence => not sentence.contains("triplet"))
+  said = about_voices(notation.parse(text)).filter(sentence => not sentence.contains("triplet"))
   List.filled_by(said.size / 2, at => (said[2 * at + 1], said[2 * at + 2]))
 }
 

@@ -1,8 +1,8 @@
 // Intervals for the tests of several modules.
 import ./drawn { written_key }
 import ./intervals { Interval, Limits }
+import ./notation
 import ./pitch { PitchClass }
-import ./score
 import ./weights
 
 pub const circle_of_fifths = """
@@ -21,7 +21,7 @@ pub const chain_of_thirds = """
   C#4 E4 1, E4 C5 1, C4 Eb4 1, Eb4 F#4 1, F#4 A4 1
   """
 
-pub fn intervals_in(text: Str) -> List<Interval> { weights.weigh(score.parse(text).sounds) }
+pub fn intervals_in(text: Str) -> List<Interval> { weights.weigh(notation.parse(text).sounds) }
 
 // Equal temperament meets any limit from 15.641 cents, so these are on both sides of possible.
 pub type SmallLimit = Int where 0 <= it <= 20

@@ -1,7 +1,8 @@
 import ./drawn
+import ./notation
 
 fn weights_of(text: Str) -> Text {
-  weigh(score.parse(text).sounds)
+  weigh(notation.parse(text).sounds)
     .map(interval => "{interval.kind().title} {interval.time}")
     .join(", ")
 }
@@ -36,7 +37,7 @@ test "agrees with listening at every tick" (notes: List<(FewKeys, Tick, Tick)>) 
 }
 
 test "a written score has just the intervals that are heard in it" (entries: List<drawn.Entry>) {
-  piece = score.parse(drawn.written(entries))
+  piece = notation.parse(drawn.written(entries))
   heard = drawn.listen(entries)
   found = weigh(piece.sounds)
   expect found.map(interval => (Int(interval.lower), Int(interval.upper))).sorted()

@@ -39,11 +39,6 @@ pub fn parse(word: Str) -> Fraction {
   lowest_terms(numerator, Int(10).checked_pow(places.size) else fail DurationError.too_many_digits)
 }
 
-// Goes by the digits as they're written, so ".330" is taken to be meant exactly.
-pub fn may_be_rounded_triplet(word: Str) -> Bool {
-  word.cut('.') is (_, some(places)) and places.last_bytes(2) is "33" | "66" | "67"
-}
-
 expect parse("2") == Fraction { numerator: 2, denominator: 1 }
 expect parse(each("1.5", "3/2", "6/4")) == Fraction { numerator: 3, denominator: 2 }
 expect parse(".25") == Fraction { numerator: 1, denominator: 4 }

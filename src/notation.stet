@@ -5,6 +5,7 @@ import ./duration { Fraction }
 import ./mistakes { Mistake, ScoreError }
 import ./pitch { KeyNumber, Spelling }
 import ./score { Entry, Score, Voice }
+import ./warnings
 
 type Reader {
   line: Int = 0,
@@ -13,7 +14,7 @@ type Reader {
   voices: List<Voice> = [],
   entries: List<Entry> = [],
   spelling: Spelling = Spelling.new(),
-  rounded_line: Int? = none,
+  rounded_triplet_line: Int? = none,
 }
 
 fn Reader.error(self, take mistake: Mistake) -> ScoreError { ScoreError { line: @line, mistake } }
@@ -52,7 +53,10 @@ fn Reader.read_entries(edit self, text: Str) {
 
       if is_rest and not keys.is_empty() { fail @error(:rest_in_chord) }
       if not is_rest and keys.is_empty() { fail @error(:missing_notes) }
-      if @rounded_line is none and duration.may_be_rounded_triplet(word) { @rounded_line = @line }
+      if @rounded_triplet_line is none and warnings.may_be_rounded_triplet(word) {
+        @rounded_triplet_line = @line
+      }
+
       @add_entry(replace(edit keys, []), length)
       is_rest = false
     }
@@ -100,5 +104,10 @@ fn Reader.read_line(edit self, line: Str) {
 pub fn parse(text: Str) -> Score {
   var reader = Reader {}
   for line in cleanup.normalize(text).lines() { reader.read_line(line) }
-  score.from_entries(reader.entries, take reader.voices, reader.spelling, reader.rounded_line)
+  score.from_entries(
+    reader.entries,
+    take reader.voices,
+    reader.spelling,
+    reader.rounded_triplet_line,
+  )
 }

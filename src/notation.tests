@@ -207,7 +207,8 @@ test "zeros at the end of any decimal change nothing" (
   padded = "{typed(whole)}.{typed(places)}{"0".repeat(zeros)}"
   match mistake_in("C4 {short}") {
     // Only the warning about triplets goes by the digits as they're written.
-    none => expect parse("C4 {padded}") == Score { ..parse("C4 {short}"), rounded_line: none }
+    none => expect parse("C4 {padded}")
+      == Score { ..parse("C4 {short}"), rounded_triplet_line: none }
     some(:unknown_word(_)) => expect mistake_in("C4 {padded}") == :unknown_word(padded)
     some(mistake) => expect mistake_in("C4 {padded}") == mistake
   }

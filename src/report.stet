@@ -8,49 +8,13 @@ import ./intervals { Interval, Tuning, is_allowed, meets_limits }
 import ./order { Step }
 import ./pitch
 import ./request { Request }
-import ./score { Score, Shortfall, Voice }
+import ./score { Score }
 import ./solver
 import ./speech { Sentence }
+import ./warnings
 import ./weights
 
 pub data Report { is_possible: Bool, sentences: List<Sentence> }
-
-fn mention(voice: Voice) -> Text {
-  name = if voice.name == "" { "with no name" } else { "named {speech.say_name(voice.name)}" }
-  "the voice {name}, on line {voice.first_line}"
-}
-
-// One wrong duration shifts the rest of its voice, and with it every interval that follows.
-fn shortfall_warning(shortfall: Shortfall) -> List<Sentence> {
-  Shortfall { voice, longest, gap } = shortfall
-  size = if gap.denominator == 1 {
-    "{gap.numerator}"
-  } else {
-    "{gap.numerator} over {gap.denominator}"
-  }
-
-  [
-    "Check your durations, since {mention(voice)}, ends before {mention(longest)}.",
-    "It is shorter by {size}.",
-  ]
-}
-
-// A rounded triplet shifts its voice too, though the voices may still end together.
-fn triplet_warning(piece: Score) -> List<Sentence> {
-  line = piece.rounded_line else return []
-  [
-    "On line {line}, a decimal may be a rounded triplet."
-      + " Write triplets as fractions, so that they add up exactly.",
-  ]
-}
-
-// A misspelled name begins a voice of its own, which she can notice by their number. A lone voice
-// needs no warning, since it has no other to fall out of step with.
-fn about_voices(piece: Score) -> List<Sentence> {
-  if piece.voices.size < 2 { return [] }
-  count: List<Sentence> = ["The score has {piece.voices.size} voices."]
-  count + piece.shortfalls().flat_map(shortfall_warning) + triplet_warning(piece)
-}
 
 spec fn suits(tuning: Tuning, steps: [Step], found: [Interval], wish: Request) -> Bool {
   played = order.followed(steps, wish.reference)
@@ -77,7 +41,7 @@ pub fn write(piece: Score, wish: Request) -> Report {
     any obstacle: Obstacle {
       is_the_obstacle(obstacle, found, wish.limits.others, pitch.class_of(wish.reference.key))
         and result.sentences
-          == about_voices(piece)
+          == warnings.about_voices(piece)
             + explanation.of_obstacle(obstacle, wish.limits.others, piece.spelling)
     }
   }
@@ -88,7 +52,8 @@ pub fn write(piece: Score, wish: Request) -> Report {
     any remedy: Advice {
       is_the_advice(remedy, found, wish.limits, pitch.class_of(wish.reference.key))
         and is_a_way_out(remedy, found, wish.limits, pitch.class_of(wish.reference.key))
-        and result.sentences == about_voices(piece) + explanation.of_advice(remedy, wish.limits)
+        and result.sentences
+          == warnings.about_voices(piece) + explanation.of_advice(remedy, wish.limits)
     }
   }
 
@@ -99,7 +64,7 @@ pub fn write(piece: Score, wish: Request) -> Report {
       any steps: List<Step> {
         suits(tuning, steps, found, wish)
           and result.sentences
-            == about_voices(piece)
+            == warnings.about_voices(piece)
               + explanation.of_tuning(found, tuning, wish.limits, piece.spelling)
               + instructions.tuning_order(steps, wish.reference, piece.spelling)
               + instructions.pitches(tuning, wish.reference, piece.spelling)
@@ -108,7 +73,7 @@ pub fn write(piece: Score, wish: Request) -> Report {
   }
 
   Request { limits, reference } = wish
-  opening = about_voices(piece)
+  opening = warnings.about_voices(piece)
   found = weights.weigh(piece.sounds)
   tuning = solver.solve(found, limits, pitch.class_of(reference.key)) catch _ {
     reasons = if limits.is_single() {

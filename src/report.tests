@@ -411,7 +411,8 @@ test "a chain that's impossible gets the smallest limit and its cause too" (
 
 // Returns the two sentences about each short voice.
 fn warnings_for(text: Str) -> List<(Text, Text)> {
-  said = about_voices(notation.parse(text)).filter(sentence => not sentence.contains("triplet"))
+  said =
+    warnings.about_voices(notation.parse(text)).filter(sentence => not sentence.contains("triplet"))
   List.filled_by(said.size / 2, at => (said[2 * at + 1], said[2 * at + 2]))
 }
 
@@ -442,10 +443,10 @@ test "every voice that's named and ends early gets a warning" (
   }
 
   longest = ends.values().max() else 0
-  warnings = warnings_for(lines.join("\n"))
+  said = warnings_for(lines.join("\n"))
   short_voices = ends.keys().filter(voice => ends[voice] < longest)
-  expect warnings.size == short_voices.size
-  for at, (which, gap) in warnings {
+  expect said.size == short_voices.size
+  for at, (which, gap) in said {
     short = short_voices[at]
     other = ends.keys().filter(voice => ends[voice] == longest)[0]
     expect gap == "It is shorter by {longest - ends[short]}."
@@ -457,9 +458,9 @@ test "every voice that's named and ends early gets a warning" (
 
 test "a rest as long as the gap ends that voice's warning, and no other" (entries: List<Entry>) {
   text = drawn.written(entries)
-  warnings = warnings_for(text)
-  expect warnings.size == drawn.short_voice_count(entries)
-  for at, (which, gap) in warnings {
+  said = warnings_for(text)
+  expect said.size == drawn.short_voice_count(entries)
+  for at, (which, gap) in said {
     rest = "rest {gap.trim_prefix("It is shorter by ").trim_suffix(".").replace(" over ", "/")}"
     mended = if which.contains("since the voice with no name") {
       (unnamed, named) = text.cut_text("\nvoice ")
@@ -469,7 +470,7 @@ test "a rest as long as the gap ends that voice's warning, and no other" (entrie
     }
 
     // The rest can move the lines, and can make this voice the first of the longest.
-    others_short = (warnings[..at] + warnings[at + 1..]).map(without_lines)
+    others_short = (said[..at] + said[at + 1..]).map(without_lines)
     expect warnings_for(mended).map(without_lines) == others_short
   }
 }

@@ -14,41 +14,7 @@ pub data Score {
   voices: List<Voice>,
   ticks_per_unit: Positive,
   spelling: Spelling,
-  rounded_line: Int?,  // The first line with a decimal that may be a rounded triplet.
-}
-
-// A voice that ends early. The gap is in the unit of the score's durations.
-pub data Shortfall { voice: Voice, longest: Voice, gap: Fraction }
-
-pub fn Score.shortfalls(self) -> List<Shortfall> {
-  // Each voice that ends before some other is there once, in order, and no other voice is.
-  claim result.map(short => short.voice)
-    == @voices.filter(voice => @voices.any(other => other.end > voice.end))
-
-  // It's compared with the first of the longest.
-  claim every short in result {
-    any at in 0..@voices.size {
-      @voices[at] == short.longest
-        and @voices.all(voice => voice.end <= short.longest.end)
-        and @voices[..at].all(voice => voice.end < short.longest.end)
-    }
-  }
-
-  // A rest as long as the gap fits the score's ticks, and makes the two voices end together.
-  claim every short in result {
-    @ticks_per_unit % short.gap.denominator == 0
-      and end_time(short.voice.end, short.gap, @ticks_per_unit) == short.longest.end
-  }
-
-  longest = @voices.max_by(voice => voice.end) else return []
-  var found = List<Shortfall>()
-  for voice in @voices {
-    if voice.end == longest.end { continue }
-    gap = duration.lowest_terms(longest.end - voice.end, @ticks_per_unit)
-    found.push(Shortfall { voice, longest, gap })
-  }
-
-  found
+  rounded_triplet_line: Int?,  // The first line with a decimal that may be a rounded triplet.
 }
 
 // A note or a chord as it was written, or a rest if it has no keys.
@@ -66,7 +32,8 @@ fn ticks_per_unit(entries: [Entry]) -> Positive {
   ticks
 }
 
-fn end_time(start: Size, length: Fraction, unit: Positive) -> Size? {
+// Returns none if the end is too late to count in ticks.
+pub fn end_time(start: Size, length: Fraction, unit: Positive) -> Size? {
   ticks = try length.numerator.checked_mul(unit / length.denominator)
   Size.of(try start.checked_add(ticks))
 }
@@ -76,7 +43,7 @@ pub fn from_entries(
   entries: [Entry],
   take voices: List<Voice>,
   spelling: Spelling,
-  rounded_line: Int?,
+  rounded_triplet_line: Int?,
 ) -> Score {
   unit = ticks_per_unit(entries)
   var sounds = List<Sound>()
@@ -88,5 +55,5 @@ pub fn from_entries(
     for key in entry.keys { sounds.push(Sound { key, start, end: voice.end }) }
   }
 
-  Score { sounds, voices, ticks_per_unit: unit, spelling, rounded_line }
+  Score { sounds, voices, ticks_per_unit: unit, spelling, rounded_triplet_line }
 }

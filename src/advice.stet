@@ -1,7 +1,8 @@
 // Works out which of several limits to raise, and how far, when no tuning keeps them all.
-import ./feasibility { works }
+// obstacles.stet does that job for a single limit.
 import ./intervals { Family, Interval, Limit, Limits, octave }
 import ./leeway { is_possible }
+import ./limit_search { works }
 import ./pitch { PitchClass }
 
 // `raised` has her limits with every change made. Unless she needs them all, any one is enough.
@@ -60,7 +61,7 @@ fn smallest_tenth(
   claim is_smallest_tenth(result, intervals, limits, family, reference)
   claim limits.own(family) is some(hers) and result > hers
 
-  feasibility.smallest_limit_for(intervals, limits, family, reference).round_up(100)
+  limit_search.smallest_limit_for(intervals, limits, family, reference).round_up(100)
 }
 
 spec fn is_enough_alone(

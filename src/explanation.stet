@@ -1,8 +1,9 @@
 // Explains how a tuning suits the piece, or why there's none.
 import ./advice { Advice }
-import ./feasibility { Conflict, Obstacle }
+import ./feasibility { Conflict }
 import ./intervals { Interval, Limit, Limits, Tuning, in_cents, round_to_tenth, weighted_squares }
 import ./leeway
+import ./obstacles { Obstacle }
 import ./pitch { Spelling }
 import ./speech { Sentence }
 

@@ -10,7 +10,7 @@ fn explain_with(text: Str, limits: Limits) -> Text {
       return of_advice(advice.find(found, limits, 9), limits).join("\n")
     }
 
-    obstacle = feasibility.find_obstacle(found, limits.others, 9)
+    obstacle = obstacles.find(found, limits.others, 9)
     return of_obstacle(obstacle, limits.others, Spelling.new()).join("\n")
   }
 

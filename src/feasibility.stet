@@ -1,13 +1,10 @@
-// Finds some tuning within the limits, or the reason that there's none.
+// Finds some tuning within the limits, or a circle of intervals that rules them all out. It takes
+// no account of the 40 cents, which leeway.stet adds.
 //
 // Each interval bounds the difference between two notes. Such bounds can all be met unless their
 // graph has a negative cycle, and the costs of its shortest paths then meet them.
 import graph
-import ./intervals {
-  Family, Interval, Limit, Limits, Tuning, equal_temperament, is_allowed, is_within, meets_limits,
-  octave,
-}
-import ./leeway
+import ./intervals { Interval, Limit, Limits, Tuning, equal_temperament, is_within, meets_limits }
 import ./pitch { PitchClass }
 
 // An interval, followed from one of its notes to the other.
@@ -153,115 +150,4 @@ pub fn worst_conflict(intervals: [Interval], limit: Limit, take first: Conflict)
 
     return worst
   }
-}
-
-// Whether some tuning keeps the limits and the leeway.
-pub fn works(intervals: [Interval], limits: Limits, reference: PitchClass) -> Bool {
-  claim result == leeway.is_possible(intervals, limits, reference)
-
-  _ = any_tuning(intervals, limits) catch _ { return false }
-  leeway.highest_tuning(intervals, limits, reference) is not none
-}
-
-pub spec fn is_smallest_limit(
-  limit: Limit,
-  intervals: [Interval],
-  limits: Limits,
-  family: Family,
-  reference: PitchClass,
-) -> Bool {
-  leeway.is_possible(intervals, limits.replacing(family, limit), reference)
-    and every smaller in 0..limit {
-      not leeway.is_possible(intervals, limits.replacing(family, smaller), reference)
-    }
-}
-
-// Searches by halves for the smallest limit that works for one family, with the rest as they are.
-pub fn smallest_limit_for(
-  intervals: [Interval],
-  limits: Limits,
-  family: Family,
-  reference: PitchClass,
-) -> Limit {
-  proved require limits.own(family) is not none
-  proved require not leeway.is_possible(intervals, limits, reference)
-  proved require leeway.is_possible(intervals, limits.replacing(family, octave), reference)
-  claim is_smallest_limit(result, intervals, limits, family, reference)
-  claim limits.own(family) is some(too_small) and result > too_small
-
-  var low = limits.own(family) else panic("the family has a limit"), high: Limit = octave
-  while high - low > 1 {
-    invariant not leeway.is_possible(intervals, limits.replacing(family, low), reference)
-    invariant leeway.is_possible(intervals, limits.replacing(family, high), reference)
-
-    middle = (low + high) / 2
-    if works(intervals, limits.replacing(family, middle), reference) {
-      high = middle
-    } else {
-      low = middle
-    }
-  }
-
-  high
-}
-
-// Why a request with a single limit is impossible. It's only put down to the leeway where that
-// needs a larger limit than the intervals alone do.
-pub type Obstacle = circle(Conflict) | leeway(smallest: Limit)
-
-pub fn Obstacle.smallest_limit(self) -> Limit {
-  match self {
-    :circle(worst) => worst.smallest_limit()
-    :leeway(smallest) => smallest
-  }
-}
-
-// The smallest limit, rounded up to a tenth of a cent.
-pub fn Obstacle.suggested_limit(self) -> Limit {
-  claim result % 100 == 0 and @smallest_limit() <= result < @smallest_limit() + 100
-
-  @smallest_limit().round_up(100)
-}
-
-pub spec fn is_the_obstacle(
-  obstacle: Obstacle,
-  intervals: [Interval],
-  limit: Limit,
-  reference: PitchClass,
-) -> Bool {
-  obstacle.smallest_limit() > limit
-    and is_smallest_limit(
-      obstacle.smallest_limit(),
-      intervals,
-      Limits.single(limit),
-      :others,
-      reference,
-    )
-    and leeway.is_possible(intervals, Limits.single(obstacle.suggested_limit()), reference)
-    and match obstacle {
-      :circle(worst) => worst.rules_out(intervals, Limits.single(limit))
-      :leeway(smallest) => any tuning: Tuning {
-        meets_limits(intervals, tuning, Limits.single(smallest - 1))
-      }
-    }
-}
-
-pub fn find_obstacle(intervals: [Interval], limit: Limit, reference: PitchClass) -> Obstacle {
-  proved require not leeway.is_possible(intervals, Limits.single(limit), reference)
-  claim is_the_obstacle(result, intervals, limit, reference)
-
-  // The largest limit always works, so there's a smallest one to find.
-  prove is_allowed(intervals, equal_temperament, Limits.single(octave), reference)
-
-  _ = any_tuning(intervals, Limits.single(limit)) catch conflict {
-    worst = worst_conflict(intervals, limit, conflict)
-    needed = worst.smallest_limit()
-    if leeway.highest_tuning(intervals, Limits.single(needed), reference) is not none {
-      return :circle(worst)
-    }
-
-    return :leeway(smallest_limit_for(intervals, Limits.single(needed), :others, reference))
-  }
-
-  :leeway(smallest_limit_for(intervals, Limits.single(limit), :others, reference))
 }

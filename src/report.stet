@@ -2,9 +2,9 @@
 import ./advice { Advice, is_a_way_out, is_the_advice }
 import ./counts
 import ./explanation
-import ./feasibility { Obstacle, is_the_obstacle }
 import ./instructions
 import ./intervals { Interval, Tuning, is_allowed, meets_limits }
+import ./obstacles { Obstacle, is_the_obstacle }
 import ./order { Step }
 import ./pitch
 import ./request { Request }
@@ -77,7 +77,7 @@ pub fn write(piece: Score, wish: Request) -> Report {
   found = weights.weigh(piece.sounds)
   tuning = solver.solve(found, limits, pitch.class_of(reference.key)) catch _ {
     reasons = if limits.is_single() {
-      obstacle = feasibility.find_obstacle(found, limits.others, pitch.class_of(reference.key))
+      obstacle = obstacles.find(found, limits.others, pitch.class_of(reference.key))
       explanation.of_obstacle(obstacle, limits.others, piece.spelling)
     } else {
       explanation.of_advice(advice.find(found, limits, pitch.class_of(reference.key)), limits)

@@ -1,3 +1,4 @@
+import ./obstacles
 import ./samples {
   Chain, DrawnLimits, Dyad, SmallLimit, intervals_in, intervals_of, three_minor_thirds,
 }
@@ -49,7 +50,7 @@ test "a note may be exactly 40 cents away, on either side" {
   expect solve(found, each(Limits.single(2_308), no_limit), 6)[9] == -40_000
   reference = each(9, 6)
   expect solve(found, Limits.single(2_307), reference) fails NoTuning {}
-  expect feasibility.find_obstacle(found, 2_307, reference) == :leeway(2_308)
+  expect obstacles.find(found, 2_307, reference) == :leeway(2_308)
 }
 
 test "the 40 cents are measured from the reference" {

@@ -1,4 +1,3 @@
-import ./feasibility
 import ./samples { Chain, Dyad, intervals_in, intervals_of, model_is_possible }
 import ./solver
 
@@ -9,12 +8,12 @@ test "the smallest limit and its cause are the model's" (
 ) {
   found = intervals_in(chain.written()) + intervals_of(others[..each(0..=3)])
   if model_is_possible(found, Limits.single(0), reference, 40_000) {
-    expect highest_tuning(found, Limits.single(0), reference) is not none
+    expect leeway.highest_tuning(found, Limits.single(0), reference) is not none
     return
   }
 
   _ = solver.solve(found, Limits.single(0), reference) catch _ {
-    obstacle = feasibility.find_obstacle(found, 0, reference)
+    obstacle = find(found, 0, reference)
     smallest = obstacle.smallest_limit()
     expect model_is_possible(found, Limits.single(smallest), reference, 40_000)
     expect not model_is_possible(found, Limits.single(smallest - 1), reference, 40_000)

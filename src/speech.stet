@@ -16,24 +16,34 @@ pub type Sentence = Text where is_speakable(it)
 // A longer word is likelier to be the wrong file than a slip, and would be tedious to hear.
 const max_spelled_characters = 12
 
-const unnamed_symbol = "a symbol"
+// Where a symbol is said.
+type Place = misspelled_word | voice_name
 
-table symbol_name(symbol: Char) -> Str {
-  '#'  => "hash"
-  '♯'  => "sharp sign"
-  '♭'  => "flat sign"
-  '♮'  => "natural sign"
-  '/'  => "slash"
-  '.'  => "dot"
-  '-'  => "dash"
-  ':'  => "colon"
-  ';'  => "semicolon"
-  else => unnamed_symbol
+// The signs of the notation and its likely slips have a word in both places. The rest have one only
+// in a name, so `_` is "underscore" there, but "a symbol" in a misspelled word.
+table symbol_name(symbol: Char, place: Place) -> Text {
+  '#'         | _                => "hash"
+  '♯'         | _                => "sharp sign"
+  '♭'         | _                => "flat sign"
+  '♮'         | _                => "natural sign"
+  '/'         | _                => "slash"
+  '.'         | _                => "dot"
+  '-'         | _                => "dash"
+  ':'         | _                => "colon"
+  ';'         | _                => "semicolon"
+  _           | :misspelled_word => "a symbol"
+  '_'         | :voice_name      => "underscore"
+  '\'' or '’' | :voice_name      => "apostrophe"
+  '+'         | :voice_name      => "plus"
+  '&'         | :voice_name      => "ampersand"
+  '('         | :voice_name      => "open parenthesis"
+  ')'         | :voice_name      => "close parenthesis"
+  _           | :voice_name      => "symbol {Int(symbol)}"  // So that names still sound different.
 }
 
 fn character_name(character: Char) -> Text {
   if character is 'a'..='z' | 'A'..='Z' | '0'..='9' { return "{character}".upper_ascii() }
-  symbol_name(character)
+  symbol_name(character, :misspelled_word)
 }
 
 // Spells a word that the player typed, so that she can hear what's wrong with it.
@@ -41,22 +51,6 @@ pub fn spell(word: Str) -> Text {
   characters = word.char_list()
   names = characters.first_items(max_spelled_characters).map(character_name).join(", ")
   if characters.size > max_spelled_characters { "{names}, and so on" } else { names }
-}
-
-// A name can have any symbol. One that has no word is numbered, so that names still sound
-// different.
-fn symbol_in_name(symbol: Char) -> Text {
-  word: Str = match symbol {
-    '_' => "underscore"
-    '\'' | '’' => "apostrophe"
-    '+' => "plus"
-    '&' => "ampersand"
-    '(' => "open parenthesis"
-    ')' => "close parenthesis"
-    else => symbol_name(symbol)
-  }
-
-  if word == unnamed_symbol { "symbol {Int(symbol)}" } else { word }
 }
 
 // Returns the English letters or the digit that a character is written with, as in "E" for É.
@@ -77,7 +71,7 @@ pub fn say_name(name: Str) -> Text {
       said.add(plain)
       if unicode.nfd("{character}").char_count() > 1 { has_accent = true }
     } else {
-      said.add(" {symbol_in_name(character)} ")
+      said.add(" {symbol_name(character, :voice_name)} ")
     }
   }
 

@@ -37,6 +37,12 @@ test say_name {
   "\u{1b}[1m"          => "symbol 27 symbol 91 1m"
 }
 
+test "some symbols have a word in a name, but not in a misspelled word" {
+  expect say_name("_'’+&()")
+    == "underscore apostrophe apostrophe plus ampersand open parenthesis close parenthesis"
+  expect spell(each("_", "'", "’", "+", "&", "(", ")")) == "a symbol"
+}
+
 test "any name can be said aloud, and is never silent" (first: Char, rest: Text) {
   said = say_name("{first}{rest}")
   expect is_speakable("It is {said} here.")

@@ -20,8 +20,8 @@ test "an earlier limit keeps its value, to the thousandth, if that can work" {
     == Advice { raised, needs_all: true }
 }
 
-fn model_works(found: [Interval], limits: Limits, reference: PitchClass) -> Bool {
-  model_is_possible(found, limits, reference, 40_000)
+fn model_works(found: [Interval], limits: Limits, reference_note: PitchClass) -> Bool {
+  model_is_possible(found, limits, reference_note, 40_000)
 }
 
 // Tries each tenth in turn. Within the 40 cents, no interval can be 100 cents from pure.
@@ -38,13 +38,14 @@ fn model_first_tenth(is_enough: fn(Limit) -> Bool) -> Limit? {
 fn model_advice(
   found: [Interval],
   limits: Limits,
-  reference: PitchClass,
+  reference_note: PitchClass,
 ) -> (Bool, List<(Family, Limit)>) {
   hers = [limits.fifths, limits.major_thirds, limits.minor_thirds, limits.others]
   var changes = List<(Family, Limit)>()
   for at, family in Family.all {
     if hers[at] is none { continue }
-    enough = model_first_tenth(limit => model_works(found, with_one(hers, at, limit), reference))
+    enough =
+      model_first_tenth(limit => model_works(found, with_one(hers, at, limit), reference_note))
     if enough is some(limit) { changes.push((family, limit)) }
   }
 
@@ -58,9 +59,10 @@ fn model_advice(
   for at, family in Family.all {
     settled[at] = hers[at]
     own = hers[at] else continue
-    if model_works(found, with_one(settled, at, own), reference) { continue }
-    limit = model_first_tenth(limit => model_works(found, with_one(settled, at, limit), reference))
-      else panic("the earlier limits can work")
+    if model_works(found, with_one(settled, at, own), reference_note) { continue }
+    limit = model_first_tenth(
+      limit => model_works(found, with_one(settled, at, limit), reference_note)
+    ) else panic("the earlier limits can work")
     settled[at] = limit
     changes.push((family, limit))
   }
@@ -74,27 +76,27 @@ fn with_one(take sizes: [Limit?; 4], at: Int, limit: Limit) -> Limits {
   Limits { fifths: sizes[0], major_thirds: sizes[1], minor_thirds: sizes[2], others }
 }
 
-fn expect_advice_as_modeled(found: [Interval], limits: Limits, reference: PitchClass) {
-  expect works(found, limits, reference) == model_works(found, limits, reference)
-  if model_works(found, limits, reference) { return }
-  advice = find(found, limits, reference)
-  expect (advice.needs_all, advice.changes(limits)) == model_advice(found, limits, reference)
+fn expect_advice_as_modeled(found: [Interval], limits: Limits, reference_note: PitchClass) {
+  expect works(found, limits, reference_note) == model_works(found, limits, reference_note)
+  if model_works(found, limits, reference_note) { return }
+  advice = find(found, limits, reference_note)
+  expect (advice.needs_all, advice.changes(limits)) == model_advice(found, limits, reference_note)
 }
 
 test "the advice for a dense score is the model's" (
   dyads: [Dyad; 30],
   drawn: DrawnLimits,
-  reference: PitchClass,
+  reference_note: PitchClass,
 ) {
   set_time_limit(120s)
-  expect_advice_as_modeled(intervals_of(dyads), drawn.limits(), reference)
+  expect_advice_as_modeled(intervals_of(dyads), drawn.limits(), reference_note)
 }
 
 test "the advice for a chain, which the 40 cents often decide, is the model's" (
   chain: Chain,
   drawn: DrawnLimits,
-  reference: PitchClass,
+  reference_note: PitchClass,
 ) {
   set_time_limit(120s)
-  expect_advice_as_modeled(intervals_in(chain.written()), drawn.limits(), reference)
+  expect_advice_as_modeled(intervals_in(chain.written()), drawn.limits(), reference_note)
 }

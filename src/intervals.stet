@@ -147,9 +147,9 @@ pub spec fn is_allowed(
   intervals: [Interval],
   tuning: Tuning,
   limits: Limits,
-  reference: PitchClass,
+  reference_note: PitchClass,
 ) -> Bool {
-  tuning[reference] == 0 and meets_limits(intervals, tuning, limits) and is_near_equal(tuning)
+  tuning[reference_note] == 0 and meets_limits(intervals, tuning, limits) and is_near_equal(tuning)
 }
 
 pub spec fn Interval.size(self, tuning: Tuning) -> Int {

@@ -30,7 +30,7 @@ pub spec fn is_the_obstacle(
   obstacle: Obstacle,
   intervals: [Interval],
   limit: Limit,
-  reference: PitchClass,
+  reference_note: PitchClass,
 ) -> Bool {
   obstacle.smallest_limit() > limit
     and is_smallest_limit(
@@ -38,9 +38,9 @@ pub spec fn is_the_obstacle(
       intervals,
       Limits.single(limit),
       :others,
-      reference,
+      reference_note,
     )
-    and leeway.is_possible(intervals, Limits.single(obstacle.suggested_limit()), reference)
+    and leeway.is_possible(intervals, Limits.single(obstacle.suggested_limit()), reference_note)
     and match obstacle {
       :circle(worst) => worst.rules_out(intervals, Limits.single(limit))
       :leeway(smallest) => any tuning: Tuning {
@@ -49,26 +49,26 @@ pub spec fn is_the_obstacle(
     }
 }
 
-pub fn find(intervals: [Interval], limit: Limit, reference: PitchClass) -> Obstacle {
-  proved require not leeway.is_possible(intervals, Limits.single(limit), reference)
-  claim is_the_obstacle(result, intervals, limit, reference)
+pub fn find(intervals: [Interval], limit: Limit, reference_note: PitchClass) -> Obstacle {
+  proved require not leeway.is_possible(intervals, Limits.single(limit), reference_note)
+  claim is_the_obstacle(result, intervals, limit, reference_note)
 
   // The largest limit always works, so there's a smallest one to find.
-  prove is_allowed(intervals, equal_temperament, Limits.single(octave), reference)
+  prove is_allowed(intervals, equal_temperament, Limits.single(octave), reference_note)
 
   _ = feasibility.any_tuning(intervals, Limits.single(limit)) catch conflict {
     worst = feasibility.worst_conflict(intervals, limit, conflict)
     needed = worst.smallest_limit()
 
     // A circle is the whole cause, since the limit that closes it also keeps the 40 cents.
-    if leeway.highest_tuning(intervals, Limits.single(needed), reference) is not none {
+    if leeway.highest_tuning(intervals, Limits.single(needed), reference_note) is not none {
       return :circle(worst)
     }
 
     // There's a circle, but the 40 cents need a still larger limit than it does.
-    return :leeway(smallest_limit_for(intervals, Limits.single(needed), :others, reference))
+    return :leeway(smallest_limit_for(intervals, Limits.single(needed), :others, reference_note))
   }
 
   // No circle conflicts with her limit, so the 40 cents are the only cause.
-  :leeway(smallest_limit_for(intervals, Limits.single(limit), :others, reference))
+  :leeway(smallest_limit_for(intervals, Limits.single(limit), :others, reference_note))
 }

@@ -39,14 +39,15 @@ proof fn only_one_move(
   }
 }
 
-spec fn is_settled(
+// No group of notes can improve the tuning by moving one unit.
+spec fn is_local_best(
   intervals: [Interval],
   bounds: Bounds,
-  reference: PitchClass,
+  reference_note: PitchClass,
   tuning: Tuning,
 ) -> Bool {
   every group in 1..=all_notes {
-    is_in(group, reference)
+    is_in(group, reference_note)
       or is_no_help(intervals, bounds, tuning, group, 1)
         and is_no_help(intervals, bounds, tuning, group, -1)
   }
@@ -170,11 +171,12 @@ proof fn comes_nearer(tuning: Tuning, rival: Tuning, step: Int) {
 proof fn beats_rival(
   intervals: [Interval],
   bounds: Bounds,
-  reference: PitchClass,
+  reference_note: PitchClass,
   tuning: Tuning,
   rival: Tuning,
 ) {
-  require is_settled(intervals, bounds, reference, tuning), rival[reference] == tuning[reference]
+  require is_local_best(intervals, bounds, reference_note, tuning),
+    rival[reference_note] == tuning[reference_note]
   require meets(intervals, tuning, bounds), meets(intervals, rival, bounds)
   claim is_no_worse(intervals, tuning, rival)
   decreases units_apart(tuning, rival, 12)
@@ -186,7 +188,7 @@ proof fn beats_rival(
     // Both moves stay within the bounds, and ours is one that the search has tried.
     bounds_are_convex(intervals, bounds, tuning, rival, step)
     bounds_are_convex(intervals, bounds, rival, tuning, -step)
-    prove group > 0 and not is_in(group, reference)
+    prove group > 0 and not is_in(group, reference_note)
     prove is_move(tuning, nearer(tuning, rival, step), group, step)
     prove is_no_worse(intervals, tuning, nearer(tuning, rival, step))
 
@@ -194,25 +196,25 @@ proof fn beats_rival(
     strain_is_convex(intervals, tuning, rival, step)
     departure_is_convex(tuning, rival, step)
     comes_nearer(tuning, rival, step)
-    beats_rival(intervals, bounds, reference, tuning, nearer(rival, tuning, -step))
+    beats_rival(intervals, bounds, reference_note, tuning, nearer(rival, tuning, -step))
   }
 }
 
-proof fn settled_is_best(
+proof fn local_best_is_best(
   intervals: [Interval],
   bounds: Bounds,
-  reference: PitchClass,
+  reference_note: PitchClass,
   tuning: Tuning,
 ) {
-  require is_settled(intervals, bounds, reference, tuning), tuning[reference] == 0
+  require is_local_best(intervals, bounds, reference_note, tuning), tuning[reference_note] == 0
   require meets(intervals, tuning, bounds)
-  claim is_best_within(intervals, bounds, reference, tuning)
+  claim is_best_within(intervals, bounds, reference_note, tuning)
 
   prove every rival: Tuning {
-    if rival[reference] == 0 and meets(intervals, rival, bounds) {
+    if rival[reference_note] == 0 and meets(intervals, rival, bounds) {
       is_no_worse(intervals, tuning, rival)
     }
   } by {
-    beats_rival(intervals, bounds, reference, tuning, rival)
+    beats_rival(intervals, bounds, reference_note, tuning, rival)
   }
 }

@@ -5,8 +5,12 @@ import ./pitch { KeyNumber, PitchClass, class_of }
 // A tuning fork, or any other pitch to start from.
 pub data Reference { key: KeyNumber, hertz: F64 }
 
+// The note that the reference fixes. It's all that choosing a tuning needs, since the octave and
+// the hertz only matter to the beats.
+pub fn Reference.note(self) -> PitchClass { class_of(@key) }
+
 pub fn Reference.hertz_of(self, key: KeyNumber, tuning: Tuning) -> F64 {
-  distance = (key - @key) * semitone + tuning[class_of(key)] - tuning[class_of(@key)]
+  distance = (key - @key) * semitone + tuning[class_of(key)] - tuning[@note()]
   @hertz * (F64(distance) / F64(octave)).exp2()
 }
 
@@ -158,7 +162,7 @@ pub spec fn is_order(steps: [Step], reference: Reference) -> Bool {
       match step.against {
         some(against) => spans(against.consonance, step.note, against.source)
           and any earlier in 0..at { steps[earlier].note == against.source }
-        none => step.note == class_of(reference.key)
+        none => step.note == reference.note()
       }
     }
 }
@@ -180,9 +184,9 @@ pub fn plan(tuning: Tuning, reference: Reference) -> List<Step> {
   claim is_order(result, reference)
   claim if result.any(step => step.is_fast()) { has_no_slow_order(tuning, reference) }
 
-  var steps: List<Step> = [Step { note: class_of(reference.key), against: none }]
+  var steps: List<Step> = [Step { note: reference.note(), against: none }]
   while steps.size < 12 {
-    invariant steps.size > 0 and steps[0].note == class_of(reference.key)
+    invariant steps.size > 0 and steps[0].note == reference.note()
     invariant if steps.any(step => step.is_fast()) { has_no_slow_order(tuning, reference) }
 
     choice = easiest_choice(steps, tuning, reference)
@@ -200,7 +204,7 @@ pub fn plan(tuning: Tuning, reference: Reference) -> List<Step> {
 }
 
 proof fn no_slow_way_out(done: [Step], note: PitchClass, tuning: Tuning, reference: Reference) {
-  require any step in done { step.note == class_of(reference.key) }
+  require any step in done { step.note == reference.note() }
   require every step in done { step.note != note }
   require every choice: Choice {
     if can_follow(done, choice) { is_too_fast(choice, tuning, reference) }
@@ -219,7 +223,7 @@ proof fn no_slow_way_out(done: [Step], note: PitchClass, tuning: Tuning, referen
 // If every way out of the notes that are done is fast, an order that leaves them has a fast step.
 proof fn must_leave(done: [Step], other: [Step], count: Int, tuning: Tuning, reference: Reference) {
   require is_order(other, reference), 0 <= count <= 12
-  require any step in done { step.note == class_of(reference.key) }
+  require any step in done { step.note == reference.note() }
   require every choice: Choice {
     if can_follow(done, choice) { is_too_fast(choice, tuning, reference) }
   }

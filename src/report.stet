@@ -6,7 +6,6 @@ import ./instructions
 import ./intervals { Interval, Tuning, is_allowed, meets_limits }
 import ./obstacles { Obstacle, is_the_obstacle }
 import ./order { Step }
-import ./pitch
 import ./request { Request }
 import ./score { Score }
 import ./solver
@@ -19,8 +18,8 @@ pub data Report { is_possible: Bool, sentences: List<Sentence> }
 spec fn suits(tuning: Tuning, steps: [Step], found: [Interval], wish: Request) -> Bool {
   played = order.followed(steps, wish.reference)
   order.is_order(steps, wish.reference)
-    and is_allowed(found, tuning, wish.limits, pitch.class_of(wish.reference.key))
-    and solver.is_best(found, wish.limits, pitch.class_of(wish.reference.key), tuning)
+    and is_allowed(found, tuning, wish.limits, wish.reference.note())
+    and solver.is_best(found, wish.limits, wish.reference.note(), tuning)
     and meets_limits(found, played, wish.limits)
     and every note in 0..12 { -50 <= played[note] - tuning[note] <= 50 }
     and (order.has_no_slow_order(tuning, wish.reference) or not steps.any(step => step.is_fast()))
@@ -31,7 +30,7 @@ pub fn write(piece: Score, wish: Request) -> Report {
   claim if not result.is_possible {
     found = weights.weigh(piece.sounds)
     every tuning: Tuning {
-      not is_allowed(found, tuning, wish.limits, pitch.class_of(wish.reference.key))
+      not is_allowed(found, tuning, wish.limits, wish.reference.note())
     }
   }
 
@@ -39,7 +38,7 @@ pub fn write(piece: Score, wish: Request) -> Report {
   claim if not result.is_possible and wish.limits.is_single() {
     found = weights.weigh(piece.sounds)
     any obstacle: Obstacle {
-      is_the_obstacle(obstacle, found, wish.limits.others, pitch.class_of(wish.reference.key))
+      is_the_obstacle(obstacle, found, wish.limits.others, wish.reference.note())
         and result.sentences
           == warnings.about_voices(piece)
             + explanation.of_obstacle(obstacle, wish.limits.others, piece.spelling)
@@ -50,8 +49,8 @@ pub fn write(piece: Score, wish: Request) -> Report {
   claim if not result.is_possible and not wish.limits.is_single() {
     found = weights.weigh(piece.sounds)
     any remedy: Advice {
-      is_the_advice(remedy, found, wish.limits, pitch.class_of(wish.reference.key))
-        and is_a_way_out(remedy, found, wish.limits, pitch.class_of(wish.reference.key))
+      is_the_advice(remedy, found, wish.limits, wish.reference.note())
+        and is_a_way_out(remedy, found, wish.limits, wish.reference.note())
         and result.sentences
           == warnings.about_voices(piece) + explanation.of_advice(remedy, wish.limits)
     }
@@ -75,12 +74,12 @@ pub fn write(piece: Score, wish: Request) -> Report {
   Request { limits, reference } = wish
   opening = warnings.about_voices(piece)
   found = weights.weigh(piece.sounds)
-  tuning = solver.solve(found, limits, pitch.class_of(reference.key)) catch _ {
+  tuning = solver.solve(found, limits, reference.note()) catch _ {
     reasons = if limits.is_single() {
-      obstacle = obstacles.find(found, limits.others, pitch.class_of(reference.key))
+      obstacle = obstacles.find(found, limits.others, reference.note())
       explanation.of_obstacle(obstacle, limits.others, piece.spelling)
     } else {
-      explanation.of_advice(advice.find(found, limits, pitch.class_of(reference.key)), limits)
+      explanation.of_advice(advice.find(found, limits, reference.note()), limits)
     }
 
     return Report { is_possible: false, sentences: opening + reasons }

@@ -3,6 +3,7 @@ import ./drawn { Entry, Heard, written_key }
 import ./notation
 import ./samples { Chain }
 import ./tuner { Strings, key_after, number_after }
+import ./pitch
 
 data Fork { key: Int, hertz: F64 }
 

@@ -54,13 +54,13 @@ pub fn model_limit(interval: Interval, limits: Limits) -> Int {
 pub fn model_is_possible(
   found: [Interval],
   limits: Limits,
-  reference: PitchClass,
+  reference_note: PitchClass,
   room: Int,
 ) -> Bool {
   var rise = [[2 * room; 12]; 12]
   for note in 0..12 {
-    rise[reference][note] = room
-    rise[note][reference] = room
+    rise[reference_note][note] = room
+    rise[note][reference_note] = room
   }
 
   for interval in found {

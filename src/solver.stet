@@ -30,11 +30,13 @@ spec fn is_no_worse(intervals: [Interval], one: Tuning, other: Tuning) -> Bool {
 pub spec fn is_best(
   intervals: [Interval],
   limits: Limits,
-  reference: PitchClass,
+  reference_note: PitchClass,
   tuning: Tuning,
 ) -> Bool {
   every other: Tuning {
-    if is_allowed(intervals, other, limits, reference) { is_no_worse(intervals, tuning, other) }
+    if is_allowed(intervals, other, limits, reference_note) {
+      is_no_worse(intervals, tuning, other)
+    }
   }
 }
 
@@ -49,11 +51,11 @@ spec fn meets(intervals: [Interval], tuning: Tuning, bounds: Bounds) -> Bool {
 spec fn is_best_within(
   intervals: [Interval],
   bounds: Bounds,
-  reference: PitchClass,
+  reference_note: PitchClass,
   tuning: Tuning,
 ) -> Bool {
   every other: Tuning {
-    if other[reference] == 0 and meets(intervals, other, bounds) {
+    if other[reference_note] == 0 and meets(intervals, other, bounds) {
       is_no_worse(intervals, tuning, other)
     }
   }
@@ -85,11 +87,11 @@ fn moved(take tuning: Tuning, group: Group, step: Int) -> Tuning {
   tuning
 }
 
-fn relative_to(reference: PitchClass, tuning: Tuning) -> Tuning {
-  claim every note in 0..12 { result[note] == tuning[note] - tuning[reference] }
+fn relative_to(reference_note: PitchClass, tuning: Tuning) -> Tuning {
+  claim every note in 0..12 { result[note] == tuning[note] - tuning[reference_note] }
 
   var shifted = tuning
-  for note in 0..12 { shifted[note] = tuning[note] - tuning[reference] }
+  for note in 0..12 { shifted[note] = tuning[note] - tuning[reference_note] }
   shifted
 }
 
@@ -97,15 +99,15 @@ fn relative_to(reference: PitchClass, tuning: Tuning) -> Tuning {
 fn improved(
   intervals: [Interval],
   bounds: Bounds,
-  reference: PitchClass,
+  reference_note: PitchClass,
   start: Tuning,
   step: Int,
 ) -> Tuning {
   claim if meets(intervals, start, bounds) { meets(intervals, result, bounds) }
-  claim result[reference] == start[reference]
+  claim result[reference_note] == start[reference_note]
   claim if result == start {
     every group in 1..=all_notes {
-      is_in(group, reference)
+      is_in(group, reference_note)
         or is_no_help(intervals, bounds, start, group, step)
           and is_no_help(intervals, bounds, start, group, -step)
     }
@@ -117,13 +119,13 @@ fn improved(
     invariant best == start or not is_no_worse(intervals, start, best)
     invariant if best == start {
       every tried in 1..group {
-        is_in(tried, reference)
+        is_in(tried, reference_note)
           or is_no_help(intervals, bounds, start, tried, step)
             and is_no_help(intervals, bounds, start, tried, -step)
       }
     }
 
-    if is_in(group, reference) { continue }
+    if is_in(group, reference_note) { continue }
     for signed_step in [step, -step] {
       candidate = moved(best, group, signed_step)
       proof only_one_move(intervals, bounds, best, candidate, group, signed_step)
@@ -140,44 +142,49 @@ fn improved(
   best
 }
 
-fn search(intervals: [Interval], bounds: Bounds, reference: PitchClass, start: Tuning) -> Tuning {
-  proved require meets(intervals, start, bounds) and start[reference] == 0
-  claim meets(intervals, result, bounds) and result[reference] == 0
-  claim is_best_within(intervals, bounds, reference, result)
+fn search(
+  intervals: [Interval],
+  bounds: Bounds,
+  reference_note: PitchClass,
+  start: Tuning,
+) -> Tuning {
+  proved require meets(intervals, start, bounds) and start[reference_note] == 0
+  claim meets(intervals, result, bounds) and result[reference_note] == 0
+  claim is_best_within(intervals, bounds, reference_note, result)
 
   var best = start, step = first_step
   while step > 0 {
     // The search starts within the bounds, and never leaves them.
-    invariant meets(intervals, best, bounds) and best[reference] == 0
+    invariant meets(intervals, best, bounds) and best[reference_note] == 0
 
     // It only ends once a pass with a step of one unit has found nothing better.
-    invariant step > 0 or is_settled(intervals, bounds, reference, best)
+    invariant step > 0 or is_local_best(intervals, bounds, reference_note, best)
 
-    next = improved(intervals, bounds, reference, best, step)
+    next = improved(intervals, bounds, reference_note, best, step)
     if next == best { step /= 2 }
     best = next
   }
 
-  proof settled_is_best(intervals, bounds, reference, best)
+  proof local_best_is_best(intervals, bounds, reference_note, best)
   best
 }
 
 pub data NoTuning {}
 
 // Returns the best tuning that's allowed, or fails with NoTuning.
-pub fn solve(intervals: [Interval], limits: Limits, reference: PitchClass) -> Tuning {
-  claim if succeeds { is_allowed(intervals, result, limits, reference) }
-  claim if succeeds { is_best(intervals, limits, reference, result) }
-  claim if fails { not leeway.is_possible(intervals, limits, reference) }
+pub fn solve(intervals: [Interval], limits: Limits, reference_note: PitchClass) -> Tuning {
+  claim if succeeds { is_allowed(intervals, result, limits, reference_note) }
+  claim if succeeds { is_best(intervals, limits, reference_note, result) }
+  claim if fails { not leeway.is_possible(intervals, limits, reference_note) }
 
   some_tuning = feasibility.any_tuning(intervals, limits) catch _ { fail NoTuning {} }
 
   // Tunings can tie in both parts of the cost, and then the search's path decides. It goes without
   // the leeway first, so that the leeway never changes a tuning that keeps it anyway.
-  start = relative_to(reference, some_tuning)
-  free = search(intervals, Bounds { limits, keeps_leeway: false }, reference, start)
+  start = relative_to(reference_note, some_tuning)
+  free = search(intervals, Bounds { limits, keeps_leeway: false }, reference_note, start)
   if leeway.holds(free) { return free }
 
-  highest = leeway.highest_tuning(intervals, limits, reference) else fail NoTuning {}
-  search(intervals, Bounds { limits, keeps_leeway: true }, reference, highest)
+  highest = leeway.highest_tuning(intervals, limits, reference_note) else fail NoTuning {}
+  search(intervals, Bounds { limits, keeps_leeway: true }, reference_note, highest)
 }

@@ -48,9 +48,9 @@ test "a note may be exactly 40 cents away, on either side" {
   found = intervals_in(three_minor_thirds)
   expect solve(found, each(Limits.single(2_308), no_limit), 9)[6] == 40_000
   expect solve(found, each(Limits.single(2_308), no_limit), 6)[9] == -40_000
-  reference = each(9, 6)
-  expect solve(found, Limits.single(2_307), reference) fails NoTuning {}
-  expect obstacles.find(found, 2_307, reference) == :leeway(2_308)
+  reference_note = each(9, 6)
+  expect solve(found, Limits.single(2_307), reference_note) fails NoTuning {}
+  expect obstacles.find(found, 2_307, reference_note) == :leeway(2_308)
 }
 
 test "the 40 cents are measured from the reference" {
@@ -71,14 +71,14 @@ test "the longest durations don't overflow" {
 
 // A second solver, by another method (ADMM, in floats). It gives each interval a stretch of its own
 // within its limit, and raises a price on any difference from the notes' until there's none.
-fn model_harshnesses(found: [Interval], limits: Limits, reference: PitchClass) -> List<F64> {
+fn model_harshnesses(found: [Interval], limits: Limits, reference_note: PitchClass) -> List<F64> {
   var offsets = [0.0; 12]
   var stretches = List.filled(found.size, 0.0), prices = List.filled(found.size, 0.0)
   var distances = List.filled(found.size, 0.0)
   loop {
     var change = 0.0
     for note in 0..12 {
-      if note == reference { continue }
+      if note == reference_note { continue }
       var pull = 0.0, weight = 1.0
       for at, interval in found {
         if note != interval.lower and note != interval.upper { continue }
@@ -113,9 +113,9 @@ test "both solvers find a pure tuning that the model approaches slowly" {
   expect model_harshnesses(found, Limits.single(3000), 0).all(harshness => harshness < 10.0)
 }
 
-fn expect_agreement(found: [Interval], limits: Limits, reference: PitchClass) {
-  tuning = solve(found, limits, reference) catch _ { return }
-  for at, expected in model_harshnesses(found, limits, reference) {
+fn expect_agreement(found: [Interval], limits: Limits, reference_note: PitchClass) {
+  tuning = solve(found, limits, reference_note) catch _ { return }
+  for at, expected in model_harshnesses(found, limits, reference_note) {
     expect (F64(found[at].harshness(tuning)) - expected).abs() < 10.0
   }
 }
@@ -123,30 +123,30 @@ fn expect_agreement(found: [Interval], limits: Limits, reference: PitchClass) {
 test "agrees with a second solver to a hundredth of a cent" (
   dyads: [Dyad; 20],
   cents: SmallLimit,
-  reference: PitchClass,
+  reference_note: PitchClass,
 ) {
   set_time_limit(120s)
-  expect_agreement(intervals_of(dyads), Limits.single(cents * 1000), reference)
+  expect_agreement(intervals_of(dyads), Limits.single(cents * 1000), reference_note)
 }
 
 test "agrees with the second solver on chains, which often reach the 40 cents" (
   chain: Chain,
   cents: SmallLimit,
-  reference: PitchClass,
+  reference_note: PitchClass,
 ) {
   set_time_limit(120s)
-  expect_agreement(intervals_in(chain.written()), Limits.single(cents * 1000), reference)
+  expect_agreement(intervals_in(chain.written()), Limits.single(cents * 1000), reference_note)
 }
 
 test "agrees with the second solver when there are several limits" (
   chain: Chain,
   dyads: [Dyad; 12],
   drawn: DrawnLimits,
-  reference: PitchClass,
+  reference_note: PitchClass,
 ) {
   set_time_limit(120s)
-  expect_agreement(intervals_of(dyads), drawn.limits(), reference)
-  expect_agreement(intervals_in(chain.written()), drawn.limits(), reference)
+  expect_agreement(intervals_of(dyads), drawn.limits(), reference_note)
+  expect_agreement(intervals_in(chain.written()), drawn.limits(), reference_note)
 }
 
 // The notes that intervals join to this one, directly or through others.
@@ -166,14 +166,14 @@ fn joined_to(note: Int, found: [Interval]) -> Set<Int> {
 test "notes that nothing ties to the reference are centered on equal temperament" (
   dyads: [Dyad; 6],
   cents: SmallLimit,
-  reference: PitchClass,
+  reference_note: PitchClass,
 ) {
   set_time_limit(120s)
   found = intervals_of(dyads)
-  tuning = solve(found, Limits.single(cents * 1000), reference) catch _ { return }
+  tuning = solve(found, Limits.single(cents * 1000), reference_note) catch _ { return }
   for note in 0..12 {
     joined = joined_to(note, found).keys()
-    if joined.has(reference) { continue }
+    if joined.has(reference_note) { continue }
 
     // They can only be off center if a note on the other side has no room to move.
     total = joined.sum(other => tuning[other])

@@ -87,7 +87,9 @@ fn model_harshnesses(found: [Interval], limits: Limits, reference_note: PitchCla
         weight += 1.0
       }
 
-      offsets[note] = (offsets[note] + pull / weight).clamp(-40_000.0, 40_000.0)
+      offset = (offsets[note] + pull / weight).clamp(-40_000.0, 40_000.0)
+      change += (offset - offsets[note]).abs()
+      offsets[note] = offset
     }
 
     for at, interval in found {
@@ -111,6 +113,13 @@ test "both solvers find a pure tuning that the model approaches slowly" {
     intervals_in("C#4 F4 1, C4 F4 1") + List.filled(18, Interval { lower: 0, upper: 1, time: 1 })
   expect weighted_squares(found, solve(found, Limits.single(3000), 0)) == 0
   expect model_harshnesses(found, Limits.single(3000), 0).all(harshness => harshness < 10.0)
+}
+
+test "the model goes on while a note moves, even if no stretch or price does" {
+  // Its second round takes E just to the limit, which leaves both as they were.
+  found = intervals_in("C#4 E4 1")
+  expect weighted_squares(found, solve(found, Limits.single(1000), 1)) == 0
+  expect model_harshnesses(found, Limits.single(1000), 1).all(harshness => harshness < 10.0)
 }
 
 fn expect_agreement(found: [Interval], limits: Limits, reference_note: PitchClass) {

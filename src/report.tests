@@ -1,7 +1,8 @@
 // These tests judge a report by following its steps, as the harpsichordist would.
 import ./drawn { Entry, Heard, written_key }
+import ./intervals { Limits }
 import ./notation
-import ./samples { Chain }
+import ./samples { Chain, DrawnLimits, FineLimit }
 import ./tuner { Strings, key_after, number_after }
 import ./pitch
 
@@ -11,7 +12,7 @@ type Permille = Int where 0 <= it <= 1000
 data DrawnFork { key: pitch.KeyNumber, height: Permille }
 
 // Any reference that's accepted, which puts A4 from 380 to 480 hertz.
-fn DrawnFork.fork(self) -> Fork {
+fn DrawnFork.accepted(self) -> Fork {
   ratio = (F64(@key - 57) / 12.0).exp2()
   lowest = (380.0 * ratio).ceil()
   highest = (480.0 * ratio).floor()
@@ -29,7 +30,17 @@ const families = [
   "minor thirds and major sixths",
 ]
 
-fn single(limit: F64) -> Asked { Map.of_pairs([(others, limit)]) }
+fn one_limit(limit: F64) -> Asked { Map.of_pairs([(others, limit)]) }
+
+fn asked_for(limits: Limits) -> Asked {
+  var asked = Map<Text, F64>()
+  for at, own in [limits.fifths, limits.major_thirds, limits.minor_thirds] {
+    if own is some(limit) { asked[families[at]] = F64(limit) / 1000.0 }
+  }
+
+  asked[others] = F64(limits.others) / 1000.0
+  asked
+}
 
 fn family_of(lower: Int, upper: Int, asked: Asked) -> Text {
   own = match (upper - lower).floor_mod(12) {
@@ -42,7 +53,7 @@ fn family_of(lower: Int, upper: Int, asked: Asked) -> Text {
   if asked.has(own) { own } else { others }
 }
 
-fn ask_with(text: Str, asked: Asked, fork: Fork) -> Report {
+fn ask(text: Str, asked: Asked, fork: Fork) -> Report {
   typed = request.LimitTexts {
     fifths: asked.get(families[0]).map(limit => "{limit}"),
     major_thirds: asked.get(families[1]).map(limit => "{limit}"),
@@ -53,12 +64,10 @@ fn ask_with(text: Str, asked: Asked, fork: Fork) -> Report {
   write(notation.parse(text), request.parse(typed, written_key(fork.key), "{fork.hertz}"))
 }
 
-fn ask(text: Str, limit: F64, fork: Fork) -> Report { ask_with(text, single(limit), fork) }
-
 // The limits that she gets from each way of following the advice.
 fn ways_out(answer: Report, asked: Asked) -> List<Asked> {
   said = answer.sentences.join(" ")
-  if asked.size == 1 { return [single(number_after("Try a limit of", said))] }
+  if asked.size == 1 { return [one_limit(number_after("Try a limit of", said))] }
 
   var each_alone = List<Asked>(), together = asked
   for family, _ in asked {
@@ -79,19 +88,15 @@ fn Session.limit_for(self, lower: Int, upper: Int) -> F64 {
   @asked[family_of(lower, upper, @asked)]
 }
 
-fn tune(text: Str, first_limit: F64, fork: Fork) -> Session {
-  tune_with(text, single(first_limit), fork)
-}
-
 // If her limits are impossible, she takes the first advice. Any of it would have done.
-fn tune_with(text: Str, first: Asked, fork: Fork) -> Session {
-  var asked = first, answer = ask_with(text, asked, fork)
+fn tune(text: Str, first: Asked, fork: Fork) -> Session {
+  var asked = first, answer = ask(text, asked, fork)
   if not answer.is_possible {
     ways = ways_out(answer, first)
     expect ways.all(way => way != first and way.all((family, limit) => limit >= first[family]))
-    expect ways[1..].all(way => ask_with(text, way, fork).is_possible)
+    expect ways[1..].all(way => ask(text, way, fork).is_possible)
     asked = ways[0]
-    answer = ask_with(text, asked, fork)
+    answer = ask(text, asked, fork)
   }
 
   strings = tuner.follow_steps(answer.sentences, fork.hertz)
@@ -214,94 +219,11 @@ fn Session.expect_explanation_as_said(self, heard: Heard) {
   @expect_longest_as_said(heard)
 }
 
-type PlayedKey = Int where 36 <= it < 72
-type SmallCents = Int where 0 <= it <= 30
-
-test "following the steps sets every note as described, and keeps the piece within the limit" (
-  chords: List<([PlayedKey; 3], u8)>,
-  limit: SmallCents,
-  reference: DrawnFork,
-) {
-  set_time_limit(120s)
-  lines =
-    chords.map(((keys, time)) => "{keys.map(key => written_key(key)).join(" ")} {Int(time) + 1}/3")
-  session = tune(lines.join("\n"), F64(limit), reference.fork())
-  session.expect_pitches_as_said()
-  for (keys, _) in chords {
-    expect keys.all(one => keys.all(other => session.is_within_limit(one, other)))
-  }
-}
-
-// In thousandths of a cent.
-type FineLimit = Int where 0 <= it <= 30_000
-
-test "the steps suit a piece in several voices, as the explanation says" (
-  entries: List<Entry>,
-  limit: FineLimit,
-  reference: DrawnFork,
-) {
-  set_time_limit(120s)
-  session = tune(drawn.written(entries), F64(limit) / 1000.0, reference.fork())
-  session.expect_pitches_as_said()
-  voices = drawn.voice_count(entries)
-  expect session.sentences.find("The score has {voices} voices.")
-    == if voices > 1 { 0 } else { none }
-  heard = drawn.listen(entries)
-  for (lower, upper), _ in heard { expect session.is_within_limit(lower, upper) }
-  session.expect_explanation_as_said(heard)
-}
-
-test "a chain of intervals takes no note over 40 cents from equal temperament" (
-  chain: Chain,
-  limit: FineLimit,
-  reference: DrawnFork,
-) {
-  set_time_limit(120s)
-  session = tune(chain.written(), F64(limit) / 1000.0, reference.fork())
-  session.expect_pitches_as_said()
-  session.expect_explanation_as_said(heard_in(chain.written()))
-}
-
-data FineLimits { own: [FineLimit?; 3], others: FineLimit }
-
-fn FineLimits.asked(self) -> Asked {
-  var asked = Map<Text, F64>()
-  for at, own in @own {
-    if own is some(limit) { asked[families[at]] = F64(limit) / 1000.0 }
-  }
-
-  asked[others] = F64(@others) / 1000.0
-  asked
-}
-
-fn expect_limits_kept(text: Str, heard: Heard, asked: Asked, fork: Fork) {
-  session = tune_with(text, asked, fork)
-  session.expect_pitches_as_said()
-  for (lower, upper), _ in heard { expect session.is_within_limit(lower, upper) }
-  session.expect_explanation_as_said(heard)
-}
-
-test "several limits, or else the advice, give steps that keep each interval within its own" (
-  entries: List<Entry>,
-  limits: FineLimits,
-  reference: DrawnFork,
-) {
-  set_time_limit(120s)
-  expect_limits_kept(
-    drawn.written(entries),
-    drawn.listen(entries),
-    limits.asked(),
-    reference.fork(),
-  )
-}
-
-test "a chain keeps several limits and the 40 cents" (
-  chain: Chain,
-  limits: FineLimits,
-  reference: DrawnFork,
-) {
-  set_time_limit(120s)
-  expect_limits_kept(chain.written(), heard_in(chain.written()), limits.asked(), reference.fork())
+// Checks all that she's told against the score, and against the strings that the steps give her.
+fn Session.expect_limits_kept(self, heard: Heard) {
+  @expect_pitches_as_said()
+  for (lower, upper), _ in heard { expect @is_within_limit(lower, upper) }
+  @expect_explanation_as_said(heard)
 }
 
 fn heard_in(text: Str) -> Heard {
@@ -309,30 +231,89 @@ fn heard_in(text: Str) -> Heard {
   Map.of(found, interval => ((Int(interval.lower), Int(interval.upper)), interval.time))
 }
 
+type PlayedKey = Int where 36 <= it < 72
+type SmallCents = Int where 0 <= it <= 30
+
+test "following the steps sets every note as described, and keeps the piece within the limit" (
+  chords: List<([PlayedKey; 3], u8)>,
+  limit: SmallCents,
+  fork: DrawnFork,
+) {
+  set_time_limit(120s)
+  lines =
+    chords.map(((keys, time)) => "{keys.map(key => written_key(key)).join(" ")} {Int(time) + 1}/3")
+  session = tune(lines.join("\n"), one_limit(F64(limit)), fork.accepted())
+  session.expect_pitches_as_said()
+  for (keys, _) in chords {
+    expect keys.all(one => keys.all(other => session.is_within_limit(one, other)))
+  }
+}
+
+test "the steps suit a piece in several voices, as the explanation says" (
+  entries: List<Entry>,
+  limit: FineLimit,
+  fork: DrawnFork,
+) {
+  set_time_limit(120s)
+  session = tune(drawn.written(entries), one_limit(F64(limit) / 1000.0), fork.accepted())
+  session.expect_limits_kept(drawn.listen(entries))
+  voices = drawn.voice_count(entries)
+  expect session.sentences.find("The score has {voices} voices.")
+    == if voices > 1 { 0 } else { none }
+}
+
+test "a chain of intervals takes no note over 40 cents from equal temperament" (
+  chain: Chain,
+  limit: FineLimit,
+  fork: DrawnFork,
+) {
+  set_time_limit(120s)
+  session = tune(chain.written(), one_limit(F64(limit) / 1000.0), fork.accepted())
+  session.expect_limits_kept(heard_in(chain.written()))
+}
+
+test "several limits, or else the advice, give steps that keep each interval within its own" (
+  entries: List<Entry>,
+  limits: DrawnLimits,
+  fork: DrawnFork,
+) {
+  set_time_limit(120s)
+  session = tune(drawn.written(entries), asked_for(limits.limits()), fork.accepted())
+  session.expect_limits_kept(drawn.listen(entries))
+}
+
+test "a chain keeps several limits and the 40 cents" (
+  chain: Chain,
+  limits: DrawnLimits,
+  fork: DrawnFork,
+) {
+  set_time_limit(120s)
+  session = tune(chain.written(), asked_for(limits.limits()), fork.accepted())
+  session.expect_limits_kept(heard_in(chain.written()))
+}
+
 const sarabande: Str = embed "../examples/sarabande.txt"
 
 // A quick run draws only a few small scores, so this gives it a real one.
 test "the sarabande is tuned as the explanation says, at any pitch" {
   set_time_limit(120s)
-  session = tune(sarabande, each(0.0, 22.0), Fork { key: 57, hertz: each(380.0, 480.0) })
-  heard = heard_in(sarabande)
-  session.expect_pitches_as_said()
-  for (lower, upper), _ in heard { expect session.is_within_limit(lower, upper) }
-  session.expect_explanation_as_said(heard)
+  session = tune(sarabande, one_limit(each(0.0, 22.0)), Fork { key: 57, hertz: each(380.0, 480.0) })
+  session.expect_limits_kept(heard_in(sarabande))
 }
 
 test "the sarabande keeps several limits, even if she has to change them all" {
   set_time_limit(120s)
   limits = each(
-    FineLimits { own: [6_000, none, none], others: 22_000 },
-    FineLimits { own: [0, 0, 0], others: 0 },
+    Limits { fifths: 6_000, others: 22_000 },
+    Limits { fifths: 0, major_thirds: 0, minor_thirds: 0, others: 0 },
   )
 
-  expect_limits_kept(sarabande, heard_in(sarabande), limits.asked(), Fork { key: 57, hertz: 415.0 })
+  session = tune(sarabande, asked_for(limits), Fork { key: 57, hertz: 415.0 })
+  session.expect_limits_kept(heard_in(sarabande))
 }
 
 test "whole beats are given up where they would pass the limit" {
-  session = tune("G#5 Bb4 E5 50", 0.0, Fork { key: 57, hertz: 440.0 })
+  session = tune("G#5 Bb4 E5 50", one_limit(0.0), Fork { key: 57, hertz: 440.0 })
   expect session.is_within_limit(10, 4) and session.is_within_limit(4, 8)
   expect session.is_within_limit(10, 8)
 }
@@ -340,7 +321,7 @@ test "whole beats are given up where they would pass the limit" {
 test "a note that has no good consonance is still set as described" {
   text = "G5 F4 2, Bb4 C4 A4 1, B4 F#4 2, Eb4 C#5 B4 1, A5 C#4 F#4 50, E4 C5 2, G5 Eb4 2,"
     + " E5 G#4 50, C#4 F5 D5 2"
-  session = tune(text, 11.0, Fork { key: 57, hertz: 480.0 })
+  session = tune(text, one_limit(11.0), Fork { key: 57, hertz: 480.0 })
   expect session.sentences.any(sentence => sentence.contains("1,040 beats a minute"))
   session.expect_pitches_as_said()
 }
@@ -364,15 +345,15 @@ fn gap_from(start: Int, circle: [(Int, Int)]) -> F64? {
 
 fn expect_refusal_as_said(text: Str, heard: Heard, limit: F64) {
   fork = Fork { key: 57, hertz: 415.0 }
-  answer = ask(text, limit, fork)
+  answer = ask(text, one_limit(limit), fork)
   said = answer.sentences.join(" ")
   expect said.contains("This request is impossible.") == not answer.is_possible
   if answer.is_possible { return }
   expect number_after("your limit of", said) == limit and not said.contains("Step")
 
   suggested = number_after("Try a limit of", said)
-  expect ask(text, suggested, fork).is_possible
-  expect not ask(text, (suggested - 0.1).round_to(1), fork).is_possible
+  expect ask(text, one_limit(suggested), fork).is_possible
+  expect not ask(text, one_limit((suggested - 0.1).round_to(1)), fork).is_possible
   if said.contains("and every note within 40 cents") {
     expect said.ends_with(" or more.")
     return
@@ -509,7 +490,7 @@ test "the first suspect decimal gets one warning with several voices, and nothin
   }
 
   fork = Fork { key: 57, hertz: 415.0 }
-  var expected = ask(as_fractions, F64(limit), fork)
+  var expected = ask(as_fractions, one_limit(F64(limit)), fork)
   expect not expected.sentences.any(sentence => sentence.contains("triplet"))
   if Set.of(passages.map(passage => passage.voice)).size > 1
       and passages.find_where(passage => passage.length.is_suspect) is some(first) {
@@ -520,5 +501,5 @@ test "the first suspect decimal gets one warning with several voices, and nothin
     )
   }
 
-  expect ask(as_written, F64(limit), fork) == expected
+  expect ask(as_written, one_limit(F64(limit)), fork) == expected
 }

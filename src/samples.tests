@@ -1,6 +1,6 @@
 // Intervals for the tests of several modules.
 import ./drawn { written_key }
-import ./intervals { Interval, Limits }
+import ./intervals { Interval, Limit, Limits }
 import ./notation
 import ./pitch { PitchClass }
 import ./weights
@@ -26,14 +26,27 @@ pub fn intervals_in(text: Str) -> List<Interval> { weights.weigh(notation.parse(
 // Equal temperament meets any limit from 15.641 cents, so these are on both sides of possible.
 pub type SmallLimit = Int where 0 <= it <= 20
 
-pub data DrawnLimits { own: [SmallLimit?; 3], others: SmallLimit }
+// In thousandths of a cent.
+pub type FineLimit = Int where 0 <= it <= 30_000
+
+// A whole limit is already on a tenth of a cent, and a fine one tries the rounding.
+pub type DrawnLimit = whole(SmallLimit) | fine(FineLimit)
+
+fn DrawnLimit.limit(self) -> Limit {
+  match self {
+    :whole(cents) => cents * 1000
+    :fine(thousandths) => thousandths
+  }
+}
+
+pub data DrawnLimits { own: [DrawnLimit?; 3], others: DrawnLimit }
 
 pub fn DrawnLimits.limits(self) -> Limits {
   Limits {
-    fifths: @own[0].map(cents => cents * 1000),
-    major_thirds: @own[1].map(cents => cents * 1000),
-    minor_thirds: @own[2].map(cents => cents * 1000),
-    others: @others * 1000,
+    fifths: @own[0]?.limit(),
+    major_thirds: @own[1]?.limit(),
+    minor_thirds: @own[2]?.limit(),
+    others: @others.limit(),
   }
 }
 

@@ -1,5 +1,9 @@
-import ./samples { Chain, Dyad, intervals_in, intervals_of, model_is_possible }
+// What she's told when a single limit is impossible. advice.tests has several limits.
+import ./asking { ask, one_limit }
+import ./drawn { Entry, Heard }
+import ./samples { Chain, Dyad, heard_in, intervals_in, intervals_of, model_is_possible }
 import ./solver
+import ./tuner { number_after }
 
 test "the smallest limit and its cause are the model's" (
   chain: Chain,
@@ -25,4 +29,68 @@ test "the smallest limit and its cause are the model's" (
   }
 
   panic("the model has no pure tuning")
+}
+
+// Walks the circle from one note of its first interval. Returns the least that it can miss by with
+// every interval pure, or none if it doesn't lead back to that note.
+fn gap_from(start: Int, circle: [(Int, Int)]) -> F64? {
+  var note = start, lowest = 0.0, highest = 0.0
+  for (lower, upper) in circle {
+    if note != lower and note != upper { return none }
+    next = lower + upper - note
+    (narrowest, widest) = tuner.pure_sizes(note, next)
+    equal = 100.0 * F64((next - note).floor_mod(12))
+    lowest += narrowest - equal
+    highest += widest - equal
+    note = next
+  }
+
+  if note == start { max(lowest, -highest) } else { none }
+}
+
+fn expect_refusal_as_said(text: Str, heard: Heard, limit: F64) {
+  answer = ask(text, one_limit(limit))
+  said = answer.sentences.join(" ")
+  expect said.contains("This request is impossible.") == not answer.is_possible
+  if answer.is_possible { return }
+  expect number_after("your limit of", said) == limit and not said.contains("Step")
+
+  suggested = number_after("Try a limit of", said)
+  expect ask(text, one_limit(suggested)).is_possible
+  expect not ask(text, one_limit((suggested - 0.1).round_to(1))).is_possible
+  if said.contains("and every note within 40 cents") {
+    expect said.ends_with(" or more.")
+    return
+  }
+
+  circle = answer.sentences
+    .filter(sentence => sentence.contains(" up to "))
+    .map(sentence => tuner.interval_in(sentence))
+  expect circle.all(interval => heard.has(interval))
+  expect number_after("a circle of", said) == F64(circle.size)
+  gap = gap_from(circle[0].0, circle) else gap_from(circle[0].1, circle) else panic("it's open")
+  expect (number_after("miss by", said) - gap).abs() < 0.06
+
+  // Each interval has to take its share of the gap, so the limit that's suggested is the least.
+  share = gap / F64(circle.size)
+  expect limit < share + 0.001 and share - 0.001 < suggested < share + 0.101
+}
+
+// No score is impossible within 16 cents.
+type TightLimit = Int where 0 <= it <= 16_000
+
+test "an impossible request names the smallest limit, and a circle or the 40 cents" (
+  entries: List<Entry>,
+  thousandths: TightLimit,
+) {
+  set_time_limit(120s)
+  expect_refusal_as_said(drawn.written(entries), drawn.listen(entries), F64(thousandths) / 1000.0)
+}
+
+test "a chain that's impossible gets the smallest limit and its cause too" (
+  chain: Chain,
+  thousandths: TightLimit,
+) {
+  set_time_limit(120s)
+  expect_refusal_as_said(chain.written(), heard_in(chain.written()), F64(thousandths) / 1000.0)
 }

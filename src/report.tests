@@ -1,12 +1,10 @@
 // These tests judge a report by following its steps, as the harpsichordist would.
+import ./asking { Asked, Fork, ask, asked_for, baroque_fork, families, one_limit, others }
 import ./drawn { Entry, Heard, written_key }
 import ./intervals { Limits }
-import ./notation
-import ./samples { Chain, DrawnLimits, FineLimit }
-import ./tuner { Strings, key_after, number_after }
 import ./pitch
-
-data Fork { key: Int, hertz: F64 }
+import ./samples { Chain, DrawnLimits, FineLimit, PlayedKey, SmallCents, heard_in }
+import ./tuner { Strings, key_after, number_after }
 
 type Permille = Int where 0 <= it <= 1000
 data DrawnFork { key: pitch.KeyNumber, height: Permille }
@@ -19,29 +17,6 @@ fn DrawnFork.accepted(self) -> Fork {
   Fork { key: @key, hertz: lowest + (highest - lowest) * F64(@height) / 1000.0 }
 }
 
-// Her limits in cents, by the words for what each covers, in the order that she should hear them.
-type Asked = Map<Text, F64>
-
-const others = "other intervals"
-
-const families = [
-  "fifths and fourths",
-  "major thirds and minor sixths",
-  "minor thirds and major sixths",
-]
-
-fn one_limit(limit: F64) -> Asked { Map.of_pairs([(others, limit)]) }
-
-fn asked_for(limits: Limits) -> Asked {
-  var asked = Map<Text, F64>()
-  for at, own in [limits.fifths, limits.major_thirds, limits.minor_thirds] {
-    if own is some(limit) { asked[families[at]] = F64(limit) / 1000.0 }
-  }
-
-  asked[others] = F64(limits.others) / 1000.0
-  asked
-}
-
 fn family_of(lower: Int, upper: Int, asked: Asked) -> Text {
   own = match (upper - lower).floor_mod(12) {
     5 | 7 => families[0]
@@ -51,17 +26,6 @@ fn family_of(lower: Int, upper: Int, asked: Asked) -> Text {
   }
 
   if asked.has(own) { own } else { others }
-}
-
-fn ask(text: Str, asked: Asked, fork: Fork) -> Report {
-  typed = request.LimitTexts {
-    fifths: asked.get(families[0]).map(limit => "{limit}"),
-    major_thirds: asked.get(families[1]).map(limit => "{limit}"),
-    minor_thirds: asked.get(families[2]).map(limit => "{limit}"),
-    others: "{asked[others]}",
-  }
-
-  write(notation.parse(text), request.parse(typed, written_key(fork.key), "{fork.hertz}"))
 }
 
 // The limits that she gets from each way of following the advice.
@@ -226,14 +190,6 @@ fn Session.expect_limits_kept(self, heard: Heard) {
   @expect_explanation_as_said(heard)
 }
 
-fn heard_in(text: Str) -> Heard {
-  found = samples.intervals_in(text)
-  Map.of(found, interval => ((Int(interval.lower), Int(interval.upper)), interval.time))
-}
-
-type PlayedKey = Int where 36 <= it < 72
-type SmallCents = Int where 0 <= it <= 30
-
 test "following the steps sets every note as described, and keeps the piece within the limit" (
   chords: List<([PlayedKey; 3], u8)>,
   limit: SmallCents,
@@ -308,7 +264,7 @@ test "the sarabande keeps several limits, even if she has to change them all" {
     Limits { fifths: 0, major_thirds: 0, minor_thirds: 0, others: 0 },
   )
 
-  session = tune(sarabande, asked_for(limits), Fork { key: 57, hertz: 415.0 })
+  session = tune(sarabande, asked_for(limits), baroque_fork)
   session.expect_limits_kept(heard_in(sarabande))
 }
 
@@ -324,182 +280,4 @@ test "a note that has no good consonance is still set as described" {
   session = tune(text, one_limit(11.0), Fork { key: 57, hertz: 480.0 })
   expect session.sentences.any(sentence => sentence.contains("1,040 beats a minute"))
   session.expect_pitches_as_said()
-}
-
-// Walks the circle from one note of its first interval. Returns the least that it can miss by with
-// every interval pure, or none if it doesn't lead back to that note.
-fn gap_from(start: Int, circle: [(Int, Int)]) -> F64? {
-  var note = start, lowest = 0.0, highest = 0.0
-  for (lower, upper) in circle {
-    if note != lower and note != upper { return none }
-    next = lower + upper - note
-    (narrowest, widest) = tuner.pure_sizes(note, next)
-    equal = 100.0 * F64((next - note).floor_mod(12))
-    lowest += narrowest - equal
-    highest += widest - equal
-    note = next
-  }
-
-  if note == start { max(lowest, -highest) } else { none }
-}
-
-fn expect_refusal_as_said(text: Str, heard: Heard, limit: F64) {
-  fork = Fork { key: 57, hertz: 415.0 }
-  answer = ask(text, one_limit(limit), fork)
-  said = answer.sentences.join(" ")
-  expect said.contains("This request is impossible.") == not answer.is_possible
-  if answer.is_possible { return }
-  expect number_after("your limit of", said) == limit and not said.contains("Step")
-
-  suggested = number_after("Try a limit of", said)
-  expect ask(text, one_limit(suggested), fork).is_possible
-  expect not ask(text, one_limit((suggested - 0.1).round_to(1)), fork).is_possible
-  if said.contains("and every note within 40 cents") {
-    expect said.ends_with(" or more.")
-    return
-  }
-
-  circle = answer.sentences
-    .filter(sentence => sentence.contains(" up to "))
-    .map(sentence => tuner.interval_in(sentence))
-  expect circle.all(interval => heard.has(interval))
-  expect number_after("a circle of", said) == F64(circle.size)
-  gap = gap_from(circle[0].0, circle) else gap_from(circle[0].1, circle) else panic("it's open")
-  expect (number_after("miss by", said) - gap).abs() < 0.06
-
-  // Each interval has to take its share of the gap, so the limit that's suggested is the least.
-  share = gap / F64(circle.size)
-  expect limit < share + 0.001 and share - 0.001 < suggested < share + 0.101
-}
-
-// No score is impossible within 16 cents.
-type TightLimit = Int where 0 <= it <= 16_000
-
-test "an impossible request names the smallest limit, and a circle or the 40 cents" (
-  entries: List<Entry>,
-  thousandths: TightLimit,
-) {
-  set_time_limit(120s)
-  expect_refusal_as_said(drawn.written(entries), drawn.listen(entries), F64(thousandths) / 1000.0)
-}
-
-test "a chain that's impossible gets the smallest limit and its cause too" (
-  chain: Chain,
-  thousandths: TightLimit,
-) {
-  set_time_limit(120s)
-  expect_refusal_as_said(chain.written(), heard_in(chain.written()), F64(thousandths) / 1000.0)
-}
-
-// Returns the two sentences about each short voice.
-fn warnings_for(text: Str) -> List<(Text, Text)> {
-  said =
-    warnings.about_voices(notation.parse(text)).filter(sentence => not sentence.contains("triplet"))
-  List.filled_by(said.size / 2, at => (said[2 * at + 1], said[2 * at + 2]))
-}
-
-fn gap_in(text: Str) -> Text { warnings_for(text).map(((_, gap)) => gap).join(" ") }
-
-test gap_in {
-  "C4 1/2, r 1/2\nvoice b\nC4 3"          => "It is shorter by 2."
-  "C4 0.5\nvoice b\nC4 2.0"               => "It is shorter by 3 over 2."
-  "C4 1/6\nvoice b\nC4 1/2"               => "It is shorter by 1 over 3."
-  "C4 1/3, C4 2/3\nvoice b\nC4 1"         => ""
-  "C4 1500.001\nvoice empty"              => "It is shorter by 1500001 over 1000."
-  "C4 72057594037927935\nvoice b\nC4 1"   => "It is shorter by 72057594037927934."
-  "C4 1/9223372036854775807\nvoice empty" => "It is shorter by 1 over 9223372036854775807."
-}
-
-type VoiceNumber = Int where 0 <= it < 4
-type Length = Int where 1 <= it <= 3
-
-test "every voice that's named and ends early gets a warning" (
-  passages: List<(VoiceNumber, List<Length>)>,
-) {
-  var lines = List<Text>(), first_lines = Map<Int, Int>(), ends = Map<Int, Int>()
-  for (voice, lengths) in passages {
-    lines.push("voice v{voice}")
-    _ = first_lines.get_or_insert(voice, lines.size)
-    ends.get_or_insert(voice, 0) += lengths.sum()
-    for length in lengths { lines.push("C4 {length}") }
-  }
-
-  longest = ends.values().max() else 0
-  said = warnings_for(lines.join("\n"))
-  short_voices = ends.keys().filter(voice => ends[voice] < longest)
-  expect said.size == short_voices.size
-  for at, (which, gap) in said {
-    short = short_voices[at]
-    other = ends.keys().filter(voice => ends[voice] == longest)[0]
-    expect gap == "It is shorter by {longest - ends[short]}."
-    expect which
-      == "Check your durations, since the voice named v{short}, on line {first_lines[short]},"
-        + " ends before the voice named v{other}, on line {first_lines[other]}."
-  }
-}
-
-test "a rest as long as the gap ends that voice's warning, and no other" (entries: List<Entry>) {
-  text = drawn.written(entries)
-  said = warnings_for(text)
-  expect said.size == drawn.short_voice_count(entries)
-  for at, (which, gap) in said {
-    rest = "rest {gap.trim_prefix("It is shorter by ").trim_suffix(".").replace(" over ", "/")}"
-    mended = if which.contains("since the voice with no name") {
-      (unnamed, named) = text.cut_text("\nvoice ")
-      "{unnamed}\n{rest}\nvoice {named else panic("no voice is longer")}"
-    } else {
-      "{text}\nvoice {tuner.words_after("since the voice named", which)[0]}\n{rest}"
-    }
-
-    // The rest can move the lines, and can make this voice the first of the longest.
-    others_short = (said[..at] + said[at + 1..]).map(without_lines)
-    expect warnings_for(mended).map(without_lines) == others_short
-  }
-}
-
-// Returns just the short voice's name and the gap.
-fn without_lines(said: (Text, Text)) -> Text { "{said.0.cut_text(", on line").0}. {said.1}" }
-
-// Durations as she might write them, each with the same length as a fraction.
-table Written     | text: Str | fraction: Str | is_suspect: Bool {
-  third           | ".33"     | "33/100"      | true
-  long_third      | "1.3333"  | "13333/10000" | true
-  cut_two_thirds  | "0.66"    | "66/100"      | true
-  two_thirds      | ".667"    | "667/1000"    | true
-  sixth           | ".167"    | "167/1000"    | true
-  short_third     | ".3"      | "3/10"        | false
-  padded          | ".330"    | "33/100"      | false
-  across_point    | "6.7"     | "67/10"       | false
-  in_the_middle   | ".335"    | "67/200"      | false
-  whole           | "33"      | "33/1"        | false
-  below_the_slash | "1/66"    | "1/66"        | false
-}
-
-data Passage { voice: VoiceNumber, keys: [PlayedKey; 2], is_rest: Bool, length: Written }
-
-test "the first suspect decimal gets one warning with several voices, and nothing else changes" (
-  passages: List<Passage>,
-  limit: SmallCents,
-) {
-  set_time_limit(120s)
-  var as_written = "", as_fractions = ""
-  for passage in passages {
-    notes = if passage.is_rest { "r" } else { passage.keys.map(key => written_key(key)).join(" ") }
-    as_written.add("voice {passage.voice}.33\n{notes} {passage.length.text} # .67\n")
-    as_fractions.add("voice {passage.voice}.33\n{notes} {passage.length.fraction}\n")
-  }
-
-  fork = Fork { key: 57, hertz: 415.0 }
-  var expected = ask(as_fractions, one_limit(F64(limit)), fork)
-  expect not expected.sentences.any(sentence => sentence.contains("triplet"))
-  if Set.of(passages.map(passage => passage.voice)).size > 1
-      and passages.find_where(passage => passage.length.is_suspect) is some(first) {
-    expected.sentences.insert(
-      1 + 2 * warnings_for(as_fractions).size,
-      "On line {2 * first + 2}, a decimal may be a rounded triplet."
-        + " Write triplets as fractions, so that they add up exactly.",
-    )
-  }
-
-  expect ask(as_written, one_limit(F64(limit)), fork) == expected
 }

@@ -1,5 +1,5 @@
-// Intervals for the tests of several modules.
-import ./drawn { written_key }
+// Scores, intervals and limits for the tests of several modules.
+import ./drawn { Heard, written_key }
 import ./intervals { Interval, Limit, Limits }
 import ./notation
 import ./pitch { PitchClass }
@@ -22,6 +22,14 @@ pub const chain_of_thirds = """
   """
 
 pub fn intervals_in(text: Str) -> List<Interval> { weights.weigh(notation.parse(text).sounds) }
+
+pub fn heard_in(text: Str) -> Heard {
+  found = intervals_in(text)
+  Map.of(found, interval => ((Int(interval.lower), Int(interval.upper)), interval.time))
+}
+
+pub type PlayedKey = Int where 36 <= it < 72
+pub type SmallCents = Int where 0 <= it <= 30
 
 // Equal temperament meets any limit from 15.641 cents, so these are on both sides of possible.
 pub type SmallLimit = Int where 0 <= it <= 20

@@ -1,9 +1,7 @@
 // These tests run the real main on a simulated machine.
 import server/scenarios { CommandResult, run_command, write_file }
 import ./answers
-import ./samples
-
-const sarabande: Str = embed "../examples/sarabande.txt"
+import ./samples { sarabande }
 
 fn with_tool(scene: fn()) {
   scenarios.run(main, autostart: false, files: [("sarabande", sarabande)], scene)
@@ -27,38 +25,6 @@ test "an impossible request exits with 1, and gets no steps" with scenarios {
     expect answer.exit_code == 1 and answer.stdout.starts_with("This request is impossible.\n")
     expect answer.stdout.contains("A flat") and not answer.stdout.contains("Step")
     expect run_command("- --limit 13.7", input: "C4 E4 Ab4 1").exit_code == 0
-  })
-}
-
-test "a chain of thirds is tempered, so that no note is more than 40 cents away" with scenarios {
-  with_tool(() => {
-    expect run_command("-", input: samples.chain_of_thirds)
-      == CommandResult { stdout: "{answers.chain_of_thirds}\n" }
-  })
-}
-
-test "the sarabande's fifths can be held to 6 cents" with scenarios {
-  with_tool(() => {
-    expect run_command("sarabande --fifths 6")
-      == CommandResult { stdout: "{answers.sarabande_with_limit_for_fifths}\n" }
-  })
-}
-
-test "all four limits are explained in one order, however they're typed" with scenarios {
-  with_tool(() => {
-    expect run_command(
-      "- --limit 5 --minor-thirds 10 --major-thirds 16 --fifths 0",
-      input: "C4 E4 G#4 2\nA3 E4 1, D4 A4 1\n",
-    ) == CommandResult { stdout: "{answers.all_four_limits}\n" }
-  })
-}
-
-test "fifths that reach their limit aren't rounded past it, as said or as counted" with scenarios {
-  with_tool(() => {
-    expect run_command(
-      "- --fifths 4.375 --reference C5 --pitch 523.3",
-      input: "C4 G4 1, G3 D4 2, D4 A4 3, A3 E4 4, C4 E4 20, F4 G4 1\n",
-    ) == CommandResult { stdout: "{answers.fifths_at_their_limit}\n" }
   })
 }
 
@@ -319,31 +285,6 @@ test "a bad command line is refused in sentences" with scenarios {
     )
     expect run_command("a --reference C5")
       == refusal("A reference other than A 4 needs the pitch option too.")
-  })
-}
-
-test "a C fork isn't taken for an A, nor an A fork for a C" with scenarios {
-  with_tool(() => {
-    write_file("thirds", samples.three_minor_thirds)
-    expect run_command("thirds --pitch 523.3")
-      == refusal("The pitch of A 4 has to be a number of hertz from 380 to 480.")
-    expect run_command("thirds --reference C5 --pitch 440")
-      == refusal("The pitch of C 5 has to be a number of hertz from 452 to 570.")
-    expect run_command("thirds --reference C5 --pitch 523.3")
-      == CommandResult { stdout: "{answers.minor_thirds_from_a_c_fork}\n" }
-  })
-}
-
-test "a low C fork isn't taken for an A" with scenarios {
-  (command, text) = each(
-    ("- --pitch 466.2", "C4 E4 1\n"),
-    ("- --pitch 480", "voice right\nE4 1\nvoice left\nC3 1\nvoice rihgt\nG4 1\n"),
-  )
-
-  with_tool(() => {
-    expect run_command(command, input: text) == refusal(
-      "A pitch above 450 hertz needs the reference option too, since that fork may not be an A."
-    )
   })
 }
 

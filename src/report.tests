@@ -3,7 +3,7 @@ import ./asking { Asked, Fork, ask, asked_for, baroque_fork, families, one_limit
 import ./drawn { Entry, Heard, written_key }
 import ./intervals { Limits }
 import ./pitch
-import ./samples { Chain, DrawnLimits, FineLimit, PlayedKey, SmallCents, heard_in }
+import ./samples { Chain, DrawnLimits, FineLimit, PlayedKey, SmallCents, heard_in, sarabande }
 import ./tuner { Strings, key_after, number_after }
 
 type Permille = Int where 0 <= it <= 1000
@@ -247,8 +247,6 @@ test "a chain keeps several limits and the 40 cents" (
   session = tune(chain.written(), asked_for(limits.limits()), fork.accepted())
   session.expect_limits_kept(heard_in(chain.written()))
 }
-
-const sarabande: Str = embed "../examples/sarabande.txt"
 
 // A quick run draws only a few small scores, so this gives it a real one.
 test "the sarabande is tuned as the explanation says, at any pitch" {

@@ -1,5 +1,6 @@
 import server/scenarios
-import ./command { refused, run_tune }
+import ./command { answered, refused, run_tune }
+import ./samples
 
 test "the defaults are 22 cents and baroque pitch" {
   expect parse(LimitTexts {}, none, none)
@@ -90,4 +91,55 @@ expect parse(LimitTexts {}, each("C5", "A3", "A", "H4"), none) fails RequestErro
 test "a reference other than A4 needs its pitch" with scenarios {
   expect run_tune("- --reference C5", input: "C4 E4 1\n")
     == refused("A reference other than A 4 needs the pitch option too.")
+}
+
+test "a C fork isn't taken for an A, nor an A fork for a C" with scenarios {
+  text = samples.three_minor_thirds
+  expect run_tune("- --pitch 523.3", input: text)
+    == refused("The pitch of A 4 has to be a number of hertz from 380 to 480.")
+  expect run_tune("- --reference C5 --pitch 440", input: text)
+    == refused("The pitch of C 5 has to be a number of hertz from 452 to 570.")
+  expect run_tune("- --reference C5 --pitch 523.3", input: text) == answered("""
+    This tuning keeps every interval in the piece within your limit of 22 cents from pure.
+    They are all pure.
+    A typical interval is 0 cents from pure, against 15.6 cents in equal temperament.
+    The intervals that sound longest have the most weight.
+    The minor third from C up to E flat has 33 percent of the weight, and is pure.
+    The minor third from E flat up to F sharp has 33 percent of the weight, and is pure.
+    The minor third from A up to C has 33 percent of the weight, and is pure.
+    Your reference is C 5 at 523.3 hertz.
+    There are 12 steps, all from F 3 up to E 4, where middle C is C 4.
+    Step 1. Tune C 4 exactly 1 octave below your reference, with no beats.
+    Step 2. Tune F 3 a pure fifth below C 4, then raise F 3 until you count 35 beats a minute, about one every 1.7 seconds.
+    Step 3. Tune B flat 3 a pure fourth above F 3, then raise B flat 3 until you count 48 beats a minute, about one every 1.3 seconds.
+    Step 4. Tune G 3 a pure fourth below C 4, then lower G 3 until you count 53 beats a minute, about one every 1.1 seconds.
+    Step 5. Tune D 4 a pure fifth above G 3, then lower D 4 until you count 40 beats a minute, about one every 1.5 seconds.
+    Step 6. Tune A 3 a pure major third above F 3, then lower A 3 until you count 58 beats a minute, about 1 a second.
+    Step 7. Tune E flat 4 a pure minor third above C 4, with no beats.
+    Step 8. Tune F sharp 3 a pure major sixth below E flat 4, with no beats.
+    Step 9. Tune G sharp 3 a pure fifth below E flat 4, then lower G sharp 3 until you count 297 beats a minute, about 5 a second.
+    Step 10. Tune C sharp 4 a pure fourth above G sharp 3, then raise C sharp 4 until you count 57 beats a minute, about 1 a second.
+    Step 11. Tune E 4 a pure fifth above A 3, then raise E 4 until you count 311 beats a minute, about 5.2 a second.
+    Step 12. Tune B 3 a pure fourth below E 4, then lower B 3 until you count 67 beats a minute, about 1.1 a second.
+    All twelve notes are set. Copy them to the rest of the keyboard in pure octaves.
+    Here are the twelve pitches, compared with equal temperament.
+    F 3 is 174.63 hertz, which is the same.
+    F sharp 3 is 188.39 hertz, which is 31.3 cents higher.
+    G 3 is 196.02 hertz, which is the same.
+    G sharp 3 is 207.67 hertz, which is the same.
+    A 3 is 218.04 hertz, which is 15.6 cents lower.
+    B flat 3 is 233.1 hertz, which is the same.
+    B 3 is 246.96 hertz, which is the same.
+    C 4 is 261.65 hertz, which is the same.
+    C sharp 4 is 277.21 hertz, which is the same.
+    D 4 is 293.69 hertz, which is the same.
+    E flat 4 is 313.98 hertz, which is 15.6 cents higher.
+    E 4 is 329.66 hertz, which is the same.
+    """)
+}
+
+test "a low C fork isn't taken for an A" with scenarios {
+  expect run_tune("- --pitch {each("466.2", "480")}", input: "C4 E4 1\n") == refused(
+    "A pitch above 450 hertz needs the reference option too, since that fork may not be an A."
+  )
 }

@@ -5,6 +5,8 @@ import ./notation
 import ./pitch { PitchClass }
 import ./weights
 
+pub const sarabande: Str = embed "../examples/sarabande.txt"
+
 pub const circle_of_fifths = """
   C3 G3 1, G3 D4 1, D3 A3 1, A3 E4 1, E3 B3 1, B3 F#4 1
   F#3 C#4 1, C#3 G#3 1, G#3 Eb4 1, Eb3 Bb3 1, Bb3 F4 1, F3 C4 1

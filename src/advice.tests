@@ -1,4 +1,49 @@
+// What she's told when several limits are impossible. obstacles.tests has a single limit.
+import server/scenarios
+import ./command { impossible, run_tune }
 import ./samples { Chain, DrawnLimits, Dyad, intervals_in, intervals_of, model_is_possible }
+
+test "only the limits that would be enough alone are offered" with scenarios {
+  text = "C4 E4 G4 2, C4 F4 A4 1, D4 F4 A4 1, G3 B3 D4 2\n"
+  expect run_tune("- --limit 3 --fifths 2 --major-thirds 4", input: text) == impossible("""
+    This request is impossible.
+    No tuning keeps every interval in the piece within your limits, and every note within 40 cents of equal temperament.
+    Any one of these changes is enough.
+    For fifths and fourths, try a limit of 6.2 cents.
+    """)
+}
+
+test "each of several limits that would be enough alone is offered" with scenarios {
+  text = "C4 G4 1, G3 D4 1, D4 A4 1, A3 E4 1, C4 E4 1\n"
+  expect run_tune("- --limit 2 --fifths 2 --minor-thirds 0", input: text) == impossible("""
+    This request is impossible.
+    No tuning keeps every interval in the piece within your limits, and every note within 40 cents of equal temperament.
+    Any one of these changes is enough.
+    For fifths and fourths, try a limit of 4.9 cents.
+    For other intervals, try a limit of 13.6 cents.
+    """)
+}
+
+test "two limits may both have to be raised" with scenarios {
+  text = "C4 E4 G#4 1, B3 D4 F4 Ab4 1, C4 G4 2\n"
+  expect run_tune("- --limit 10 --fifths 3 --major-thirds 10", input: text) == impossible("""
+    This request is impossible.
+    No tuning keeps every interval in the piece within your limits, and every note within 40 cents of equal temperament.
+    You need all of these changes.
+    For major thirds and minor sixths, try a limit of 13.7 cents.
+    For other intervals, try a limit of 15.7 cents.
+    """)
+}
+
+test "the advice for several limits keeps the 40 cents" with scenarios {
+  text = "A3 C4 1, C4 Eb4 1, Eb4 Gb4 1\n"
+  expect run_tune("- --minor-thirds 2", input: text) == impossible("""
+    This request is impossible.
+    No tuning keeps every interval in the piece within your limits, and every note within 40 cents of equal temperament.
+    Any one of these changes is enough.
+    For minor thirds and major sixths, try a limit of 2.4 cents.
+    """)
+}
 
 // Its four minor thirds need 15.641 cents each, so neither fifths nor major thirds are enough
 // alone.

@@ -53,36 +53,6 @@ pub const uneven_and_impossible = """
   If they were all pure, the circle would miss by 41.1 cents, which they have to share.
   """
 
-pub const raise_the_fifths = """
-  This request is impossible.
-  No tuning keeps every interval in the piece within your limits, and every note within 40 cents of equal temperament.
-  Any one of these changes is enough.
-  For fifths and fourths, try a limit of 6.2 cents.
-  """
-
-pub const raise_two_limits = """
-  This request is impossible.
-  No tuning keeps every interval in the piece within your limits, and every note within 40 cents of equal temperament.
-  You need all of these changes.
-  For major thirds and minor sixths, try a limit of 13.7 cents.
-  For other intervals, try a limit of 15.7 cents.
-  """
-
-pub const raise_the_minor_thirds = """
-  This request is impossible.
-  No tuning keeps every interval in the piece within your limits, and every note within 40 cents of equal temperament.
-  Any one of these changes is enough.
-  For minor thirds and major sixths, try a limit of 2.4 cents.
-  """
-
-pub const raise_either_limit = """
-  This request is impossible.
-  No tuning keeps every interval in the piece within your limits, and every note within 40 cents of equal temperament.
-  Any one of these changes is enough.
-  For fifths and fourths, try a limit of 4.9 cents.
-  For other intervals, try a limit of 13.6 cents.
-  """
-
 // Several answers end with these steps, for a pure chord of C major.
 pub const steps_for_c_major = """
   Your reference is A 4 at 415 hertz.

@@ -19,44 +19,6 @@ test "a score in a file gets an explanation, an order and its pitches" with scen
   })
 }
 
-test "an impossible request exits with 1, and gets no steps" with scenarios {
-  with_tool(() => {
-    answer = run_command("- --limit 13.6", input: "C4 E4 Ab4 1")
-    expect answer.exit_code == 1 and answer.stdout.starts_with("This request is impossible.\n")
-    expect answer.stdout.contains("A flat") and not answer.stdout.contains("Step")
-    expect run_command("- --limit 13.7", input: "C4 E4 Ab4 1").exit_code == 0
-  })
-}
-
-test "only the limits that would be enough alone are offered" with scenarios {
-  with_tool(() => {
-    expect run_command(
-      "- --limit 3 --fifths 2 --major-thirds 4",
-      input: "C4 E4 G4 2, C4 F4 A4 1, D4 F4 A4 1, G3 B3 D4 2\n",
-    ) == CommandResult { exit_code: 1, stdout: "{answers.raise_the_fifths}\n" }
-    expect run_command(
-      "- --limit 2 --fifths 2 --minor-thirds 0",
-      input: "C4 G4 1, G3 D4 1, D4 A4 1, A3 E4 1, C4 E4 1\n",
-    ) == CommandResult { exit_code: 1, stdout: "{answers.raise_either_limit}\n" }
-  })
-}
-
-test "two limits may both have to be raised" with scenarios {
-  with_tool(() => {
-    expect run_command(
-      "- --limit 10 --fifths 3 --major-thirds 10",
-      input: "C4 E4 G#4 1, B3 D4 F4 Ab4 1, C4 G4 2\n",
-    ) == CommandResult { exit_code: 1, stdout: "{answers.raise_two_limits}\n" }
-  })
-}
-
-test "the advice for several limits keeps the 40 cents" with scenarios {
-  with_tool(() => {
-    expect run_command("- --minor-thirds 2", input: "A3 C4 1, C4 Eb4 1, Eb4 Gb4 1\n")
-      == CommandResult { exit_code: 1, stdout: "{answers.raise_the_minor_thirds}\n" }
-  })
-}
-
 test "a voice that ends early is mentioned just after the number of voices" with scenarios {
   with_tool(() => {
     expect run_command("-", input: "C4 1\nvoice bass\nC3 2").stdout.starts_with(

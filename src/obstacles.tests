@@ -1,9 +1,50 @@
 // What she's told when a single limit is impossible. advice.tests has several limits.
+import server/scenarios
 import ./asking { ask, one_limit }
+import ./command { impossible, run_tune }
 import ./drawn { Entry, Heard }
 import ./samples { Chain, Dyad, heard_in, intervals_in, intervals_of, model_is_possible }
 import ./solver
 import ./tuner { number_after }
+
+test "an impossible request gets its cause, and a limit that works" with scenarios {
+  expect run_tune("- --limit 10", input: "C4 E4 G#4 1") == impossible("""
+    This request is impossible.
+    No tuning keeps every interval in the piece within your limit of 10 cents from pure.
+    Try a limit of 13.7 cents or more.
+    The cause is a circle of 3 intervals that leads back to its first note.
+    It begins with the major third from C up to E.
+    Then comes the major third from E up to G sharp.
+    Then comes the minor sixth from C up to G sharp.
+    If they were all pure, the circle would miss by 41.1 cents, which they have to share.
+    """)
+}
+
+test "a limit that would take a note past 40 cents gets three sentences, and no circle"
+    with scenarios {
+  expect run_tune("- --limit 2", input: "A3 C4 1, C4 Eb4 1, Eb4 F#4 1") == impossible("""
+    This request is impossible.
+    No tuning keeps every interval in the piece within your limit of 2 cents from pure, and every note within 40 cents of equal temperament.
+    Try a limit of 2.4 cents or more.
+    """)
+}
+
+test "a circle isn't given if the 40 cents need a larger limit than it does" with scenarios {
+  text = "C#4 F4 1, Eb4 Bb4 1, C4 Eb4 1, Bb4 C#5 1, C#4 E4 1, F4 C5 1, A4 C5 1"
+  expect feasibility.any_tuning(intervals_in(text), Limits.single(2_000)) fails Conflict { .. }
+  expect run_tune("- --limit 2", input: text) == impossible("""
+    This request is impossible.
+    No tuning keeps every interval in the piece within your limit of 2 cents from pure, and every note within 40 cents of equal temperament.
+    Try a limit of 5 cents or more.
+    """)
+}
+
+test "an impossible request exits with 1, and gets no steps" with scenarios {
+  answer = run_tune("- --limit 13.6", input: "C4 E4 Ab4 1")
+  expect answer.exit_code == 1 and answer.stdout.starts_with("This request is impossible.\n")
+  expect answer.stdout.contains("A flat") and not answer.stdout.contains("Step")
+  expect run_tune("- --limit 13.7", input: "C4 E4 Ab4 1").exit_code == 0
+}
 
 test "the smallest limit and its cause are the model's" (
   chain: Chain,

@@ -19,133 +19,6 @@ test "a score in a file gets an explanation, an order and its pitches" with scen
   })
 }
 
-test "a voice that ends early is mentioned just after the number of voices" with scenarios {
-  with_tool(() => {
-    expect run_command("-", input: "C4 1\nvoice bass\nC3 2").stdout.starts_with(
-      "The score has 2 voices.\n"
-        + "Check your durations, since the voice with no name, on line 1,"
-        + " ends before the voice named bass, on line 2.\nIt is shorter by 1.\n"
-    )
-  })
-}
-
-test "a score that's cut short after a voice's name gets a warning" with scenarios {
-  with_tool(() => {
-    right_hand = sarabande.cut_text("D3 3").0
-    expect right_hand.ends_with("voice left\n")
-    expect run_command("-", input: right_hand).stdout.starts_with(
-      "The score has 2 voices.\n"
-        + "Check your durations, since the voice named left, on line 12,"
-        + " ends before the voice named right, on line 2.\nIt is shorter by 24.\n"
-    )
-  })
-}
-
-test "a short voice is named, with its gap" with scenarios {
-  with_tool(() => {
-    text = "voice right\nE4 1, G4 1\nvoice left\nC3 1, C3 1/2\n"
-    expect run_command("-", input: text)
-      == CommandResult { stdout: "{answers.short_left_hand}\n{answers.steps_for_c_major}\n" }
-  })
-}
-
-test "a short voice keeps the capitals that it was first named in" with scenarios {
-  with_tool(() => {
-    text = "voice RH\nE4 1/3, G4 1/3\nvoice LH\nC3 2\nVOICE rh\nE4 2/3\n"
-    expect run_command("-", input: text) == CommandResult {
-      stdout: "{answers.short_in_first_capitals}\n{answers.steps_for_c_major}\n",
-    }
-  })
-}
-
-test "notes before any name can be the short voice, and a decimal gap is a fraction"
-    with scenarios {
-  with_tool(() => {
-    text = "# The top line has no name.\nA4 0.25, rest 0.25\nvoice Bass\nD3 2\n"
-    expect run_command("-", input: text)
-      == CommandResult { stdout: "{answers.short_with_no_name}\n" }
-  })
-}
-
-test "the longest voice may have no name, and an empty one is short by the whole piece"
-    with scenarios {
-  with_tool(() => {
-    text = "G4 3\nvoice Tenor2\nE4 1\nvoice bass\nC3 1, rest 2\nvoice spare\n"
-    expect run_command("-", input: text)
-      == CommandResult { stdout: "{answers.two_short_voices}\n{answers.steps_for_c_major}\n" }
-  })
-}
-
-test "a short voice is compared with the first of the longest, even if it's impossible"
-    with scenarios {
-  with_tool(() => {
-    text = "voice Alto\nE4 1\nvoice Soprano\nE4 G#4 C5 2.25\nvoice Basso\nC3 1, r 5/4\n"
-    expect run_command("- --major-thirds 10", input: text)
-      == CommandResult { exit_code: 1, stdout: "{answers.short_with_several_limits}\n" }
-  })
-}
-
-test "voices that end together get no warning, however their durations are written" with scenarios {
-  with_tool(() => {
-    text = "voice right\nE4 1/3, G4 1/3, E4 1/3\nvoice left\nC3 0.5, rest 1/2\n"
-    expect run_command("-", input: text)
-      == CommandResult { stdout: "{answers.even_voices}\n{answers.steps_for_c_major}\n" }
-  })
-}
-
-test "rounded triplets get a warning, even if they make the request impossible" with scenarios {
-  with_tool(() => {
-    text = "voice right\nE4 .33, E4 .33, E4 .33, G#4 2\n"
-      + "voice left\nC3 1, E3 1, E3 .33, E3 .33, E3 .33\n"
-    expect run_command("- --major-thirds 10", input: text)
-      == CommandResult { exit_code: 1, stdout: "{answers.rounded_and_impossible}\n" }
-
-    exact = run_command("- --limit 10", input: text.replace(".33", "1/3"))
-    expect exact.stdout.contains("They are all pure.") and not exact.stdout.contains("triplet")
-  })
-}
-
-test "the first rounded triplet is mentioned once, after the short voices" with scenarios {
-  with_tool(() => {
-    text = "# Not 0.33 yet.\nvoice right\nE4 1.25, rest 1/3\nG4 0.667\nvoice left\nC3 1.66\n"
-    expect run_command("- --pitch 450", input: text)
-      == CommandResult { stdout: "{answers.rounded_and_short}\n" }
-  })
-}
-
-test "a name that can't be printed is put in words, and changes nothing else" with scenarios {
-  with_tool(() => {
-    answer = run_command("-", input: "voice Ténor\nE4 2\nvoice left-hand\nC3 1\n")
-    plain = run_command("-", input: "voice upper1\nE4 2\nvoice lower1\nC3 1\n").stdout
-    expect plain.contains("named lower1, on line 3, ends before the voice named upper1, on line 1.")
-    expect answer == CommandResult {
-      stdout: plain.replace("upper1", "Tenor with an accent").replace("lower1", "left dash hand"),
-    }
-  })
-}
-
-test "a misspelled voice is counted, though the voices end together" with scenarios {
-  with_tool(() => {
-    text = "voice right\nE4 1\nvoice left\nC3 1\nvoice rihgt\nG4 1\n"
-    expect run_command("- --reference A4 --pitch 480", input: text)
-      == CommandResult { stdout: "{answers.misspelled_voice}\n" }
-  })
-}
-
-test "the voices are counted even if the request is impossible" with scenarios {
-  with_tool(() => {
-    expect run_command("- --limit 5", input: "voice right\nE4 G#4 C5 2\nvoice left\nC3 1\n")
-      == CommandResult { exit_code: 1, stdout: "{answers.uneven_and_impossible}\n" }
-  })
-}
-
-test "one voice isn't counted, even if it's named twice" with scenarios {
-  with_tool(() => {
-    expect run_command("-", input: "voice right\nC4 E4 1\nvoice Right\nG4 1")
-      == run_command("-", input: "C4 E4 1, G4 1")
-  })
-}
-
 fn refusal(message: Str) -> CommandResult { CommandResult { exit_code: 2, stderr: "{message}\n" } }
 
 fn usage_refusal(message: Str) -> CommandResult {

@@ -1,9 +1,9 @@
-import big
+// Reading notes, voices and their mistakes. cleanup.tests has comments and line breaks, and
+// duration.tests has long durations.
 import server/scenarios
 import ./command { refused, run_tune }
-import ./drawn
 
-fn times(text: Str) -> Text {
+pub fn times(text: Str) -> Text {
   parse(text).sounds.map(sound => "{sound.key}:{sound.start}-{sound.end}").join(" ")
 }
 
@@ -67,70 +67,12 @@ test "a comma ends a voice's name" {
   expect mistake_in("voice bass,C3,1") == :bad_voice_line
 }
 
-test "a comment can follow a comma directly" {
-  expect times("C4 1,# bar 1\nE4 1") == "48:0-1 52:1-2"
-}
-
-test "any other hash at the start of a word begins a comment, whatever that goes on to say" {
-  comment = each("#", "###", "## Bar 1", "# #F4 1", "#\tF4", "#,F4 1", "#-1", "#...and", "#Écho")
-  expect times("C4 1 {comment}\n{comment}\nE4 1") == "48:0-1 52:1-2"
-}
-
-test "a hash inside a name is part of it" {
-  expect times("voice violin#1\nE4 1\nvoice violin#2\nC4 1") == "52:0-1 48:0-1"
-}
-
 test "triplets add up exactly" {
   expect times("C4 1/3 C4 1/3 C4 1/3\nvoice b\nE4 0.5 E4 1/2")
     == "48:0-2 48:2-4 48:4-6 52:0-3 52:3-6"
 }
 
-test "comments, blank lines and a byte order mark are skipped, with any line ending" {
-  text = "\u{feff}# Prélude\n\nC#4 1 # the first bar, D4 1\nD4 1"
-  expect times(text.replace("\n", each("\n", "\r\n", "\r"))) == "49:0-1 50:1-2"
-}
-
-test "a comment ends at a word processor's line break" {
-  expect times("# bar 1\u{2028}C4 E4 1\nD4 1") == "48:0-1 52:0-1 50:1-2"
-}
-
-test "every kind of line break ends a comment, a voice's line and an entry, and counts once" {
-  line_break = each("\n", "\r\n", "\r", "\u{b}", "\u{85}", "\u{2028}", "\u{2029}")
-  text = "# Duet\nvoice a # top\nE4 1 # bar 1\n\nG4 1\nvoice b\nC4 2\n".replace("\n", line_break)
-  expect times(text) == "52:0-1 55:1-2 48:0-2"
-  expect parse("{text}D4{line_break}1") fails ScoreError { line: 8, mistake: :missing_duration }
-}
-
-type Hashes = Int where 1 <= it <= 3
-
-test "hashes before any word of the music are refused on its line, and harmless in a comment" (
-  entries: List<drawn.Entry>,
-  hashes: Hashes,
-  place: Size,
-) {
-  text = drawn.written(entries) + "\nC4 .5"
-  starts = List
-    .filled_by(text.size, at => at)
-    .filter(
-      at => (at == 0 or text[at - 1] is ' ' | ',' | '\n')
-        and text[at] is not ' ' | ',' | '\r' | '\n' | '#'
-    )
-  at = starts[place % starts.size]
-  slipped = "{text[..at]}{"#".repeat(hashes)}{text[at..]}"
-  lines_so_far = text[..at].split('\n').list()
-  if lines_so_far[lines_so_far.size - 1].contains("# not") or text[..at].ends_with("# ") {
-    expect times(slipped) == times(text)
-  } else {
-    expect line_refused(slipped) == lines_so_far.size
-  }
-}
-
-fn line_refused(text: Str) -> Int? {
-  _ = parse(text) catch error { return error.line }
-  none
-}
-
-fn mistake_in(line: Str) -> Mistake? {
+pub fn mistake_in(line: Str) -> Mistake? {
   _ = parse(line) catch error { return error.mistake }
   none
 }
@@ -162,56 +104,10 @@ test mistake_in {
 
 expect parse("C4 1\n\nD4\nE4 1") fails ScoreError { line: 3, mistake: :missing_duration }
 
-// Runs of one digit reach long numbers, and numbers that begin or end with many zeros.
-type Digit = Int where 0 <= it <= 9
-type RunSize = Int where 1 <= it <= 24
-type Digits = List<(Digit, RunSize)> where it.size <= 3
-
-fn typed(runs: Digits) -> Text { runs.map(((digit, size)) => "{digit}".repeat(size)).join("") }
-
-fn number(digits: Str) -> big.Integer {
-  big.Integer.parse_decimal("0{digits}") else panic("they're digits")
-}
-
-fn expect_read_as(word: Str, above: Str, below: Str) {
-  if number(above).is_zero() or number(below).is_zero() {
-    expect mistake_in("C4 {word}") == :unknown_word(word)
-    return
-  }
-
-  piece = parse("C4 {word}") catch error {
-    expect error == ScoreError { line: 1, mistake: :too_many_ticks }
-    expect number(above).decimal().size > 16 or number(below).decimal().size > 18
-    return
-  }
-
-  expect number(below).mul_int(piece.sounds[0].end) == number(above).mul_int(piece.ticks_per_unit)
-}
-
-test "a duration above zero is read exactly, or else is refused for its size" (
-  first: Digits,
-  second: Digits,
-) {
-  (left, right) = (typed(first), typed(second))
-  expect_read_as("0{left}", left, "1")
-  expect_read_as("{left}/{right}", left, right)
-  expect_read_as("{left}.{right}1", "{left}{right}1", "10" + "0".repeat(right.size))
-}
-
-test "zeros at the end of any decimal change nothing" (
-  whole: Digits,
-  places: Digits,
-  zeros: RunSize,
-) {
-  short = if places.is_empty() { "0{typed(whole)}" } else { "{typed(whole)}.{typed(places)}" }
-  padded = "{typed(whole)}.{typed(places)}{"0".repeat(zeros)}"
-  match mistake_in("C4 {short}") {
-    // Only the warning about triplets goes by the digits as they're written.
-    none => expect parse("C4 {padded}")
-      == Score { ..parse("C4 {short}"), rounded_triplet_line: none }
-    some(:unknown_word(_)) => expect mistake_in("C4 {padded}") == :unknown_word(padded)
-    some(mistake) => expect mistake_in("C4 {padded}") == mistake
-  }
+test "a mistake is told in sentences, with its line or its spelling" with scenarios {
+  expect run_tune("-", input: "C4 1\nD4")
+    == refused("On line 2 of the score, a note or a rest has no duration after it.")
+  expect run_tune("-", input: "F# 1").stderr.ends_with("It is spelled F, hash.\n")
 }
 
 test "an underscore in a misspelled word is only called a symbol" with scenarios {
@@ -221,19 +117,43 @@ test "an underscore in a misspelled word is only called a symbol" with scenarios
   )
 }
 
-test "a hash that's joined to a point and a digit is refused" with scenarios {
-  expect run_tune("-", input: "C4 E4 1 #.5\n") == refused(
-    "On line 1 of the score, a word begins with a hash. A sharp goes after its letter,"
-      + " a voice has a name of one word, and a comment needs a space after its hash."
-  )
-}
-
 test "a rest can't be in a chord" with scenarios {
   expect run_tune("-", input: "C4 rest 1\n")
     == refused("On line 1 of the score, a rest and a note share one duration.")
 }
 
 test "a score with no notes is refused" with scenarios {
-  expect run_tune("-", input: "# Nothing yet.\nvoice right\nrest 4\n")
+  expect run_tune("-", input: each("rest 1", "# Nothing yet.\nvoice right\nrest 4\n"))
     == refused("The score has no notes.")
+}
+
+test "a no-break space gets the refusal for a voice with no name" with scenarios {
+  expect run_tune("-", input: "E4 1\nvoice {each("", "\u{a0}")}\nC4 1\n") == refused(
+    "On line 2 of the score, the word voice needs a name of one word after it, and nothing more."
+  )
+}
+
+test "a voice's name in an older encoding is refused" with scenarios {
+  // These are the Chinese for right hand and left hand, in GBK.
+  right: List<u8> = [0xd3, 0xd2, 0xca, 0xd6]
+  left: List<u8> = [0xd7, 0xf3, 0xca, 0xd6]
+  bytes = concat(["voice ", right, "\nE4 1\nvoice ", left, "\nC4 1\n"])
+  expect run_tune("hands", files: [("hands", bytes)]) == refused(
+    "On line 1 of the score, the name of the voice cannot be read."
+      + " Use plain English letters, or save the score as UTF 8."
+  )
+}
+
+test "a byte that isn't UTF-8 is harmless in a comment, and refused anywhere else" with scenarios {
+  text = "voice up\nE4 1, r 1/2 # top\nvoice low\nC#4 1.5"
+  at = each(0..=text.size)
+  is_in_comment = text[..at].contains(" #") and text[at..].contains("\nvoice low")
+  bytes = concat([text[..at], [0xe9], text[at..]])
+  answer = run_tune("damaged", files: [("damaged", bytes)])
+  if is_in_comment {
+    expect answer == run_tune("-", input: text)
+  } else {
+    expect answer.exit_code == 2 and answer.stdout == ""
+    expect answer.stderr.starts_with("On line {text[..at].count("\n") + 1} of the score,")
+  }
 }

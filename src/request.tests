@@ -1,6 +1,5 @@
 import server/scenarios
 import ./command { answered, refused, run_tune }
-import ./samples
 
 test "the defaults are 22 cents and baroque pitch" {
   expect parse(LimitTexts {}, none, none)
@@ -88,13 +87,21 @@ test "every key accepts the whole hertz that would put A4 from 380 to 480" {
 
 expect parse(LimitTexts {}, each("C5", "A3", "A", "H4"), none) fails RequestError { .. }
 
-test "a reference other than A4 needs its pitch" with scenarios {
-  expect run_tune("- --reference C5", input: "C4 E4 1\n")
+test "a bad limit is refused in a sentence" with scenarios {
+  expect run_tune("- --major-thirds 1200.5", input: "C4 E4 1\n") == refused(
+    "The limit for major thirds and minor sixths has to be a number of cents from 0 to 1200,"
+      + " with at most 3 decimal places."
+  )
+}
+
+test "a reference other than A4 needs its pitch, which she hears before the score is read"
+    with scenarios {
+  expect run_tune("{each("-", "missing")} --reference C5", input: "C4 E4 1\n")
     == refused("A reference other than A 4 needs the pitch option too.")
 }
 
 test "a C fork isn't taken for an A, nor an A fork for a C" with scenarios {
-  text = samples.three_minor_thirds
+  text = "A3 C4 1, C4 Eb4 1, Eb4 F#4 1"
   expect run_tune("- --pitch 523.3", input: text)
     == refused("The pitch of A 4 has to be a number of hertz from 380 to 480.")
   expect run_tune("- --reference C5 --pitch 440", input: text)

@@ -15,14 +15,6 @@ pub const circle_of_fifths = """
 // Four pure fifths overshoot a pure major third by the syntonic comma, 21.506 cents.
 pub const four_fifths_and_a_third = "C3 G3 1, G3 D4 1, D3 A3 1, A3 E4 1, C4 E4 1"
 
-pub const three_minor_thirds = "A3 C4 1, C4 Eb4 1, Eb4 F#4 1"
-
-// Ten thirds and sixths lead from A to F. With all of them pure, F would be 152.5 cents low.
-pub const chain_of_thirds = """
-  F4 G#4 1, G#4 B4 1, B4 D5 1, D4 Bb4 1, Bb4 C#5 1
-  C#4 E4 1, E4 C5 1, C4 Eb4 1, Eb4 F#4 1, F#4 A4 1
-  """
-
 pub fn intervals_in(text: Str) -> List<Interval> { weights.weigh(notation.parse(text).sounds) }
 
 pub fn heard_in(text: Str) -> Heard {

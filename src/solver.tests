@@ -1,7 +1,5 @@
 import ./obstacles
-import ./samples {
-  Chain, DrawnLimits, Dyad, SmallLimit, intervals_in, intervals_of, three_minor_thirds,
-}
+import ./samples { Chain, DrawnLimits, Dyad, SmallLimit, intervals_in, intervals_of }
 
 const no_limit = Limits.single(1_200_000)
 
@@ -42,6 +40,8 @@ test "a comma is shared in inverse proportion to time" {
   // These three thirds share 41.058 cents as 1 to 2 to 3.
   expect harshnesses("C4 E4 6, E4 G#4 3, G#3 C4 2", no_limit) == [6_843, 13_686, 20_529]
 }
+
+const three_minor_thirds = "A3 C4 1, C4 Eb4 1, Eb4 F#4 1"
 
 test "a note may be exactly 40 cents away, on either side" {
   // The thirds would rise by 46.923 cents if they were pure, so they share 6.923.

@@ -80,7 +80,13 @@ test "a score with no intervals gets equal temperament, whatever its limits" wit
 }
 
 test "a chain of thirds is tempered, so that no note is more than 40 cents away" with scenarios {
-  expect run_tune("-", input: samples.chain_of_thirds) == answered("""
+  // Ten thirds and sixths lead from A to F. With all of them pure, F would be 152.5 cents low.
+  text = """
+    F4 G#4 1, G#4 B4 1, B4 D5 1, D4 Bb4 1, Bb4 C#5 1
+    C#4 E4 1, E4 C5 1, C4 Eb4 1, Eb4 F#4 1, F#4 A4 1
+    """
+
+  expect run_tune("-", input: text) == answered("""
     This tuning keeps every interval in the piece within your limit of 22 cents from pure.
     The harshest is the minor third from C up to E flat, which is 11.3 cents narrow.
     A typical interval is 11.3 cents from pure, against 15.3 cents in equal temperament.

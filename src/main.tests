@@ -14,6 +14,15 @@ test "a score in a file gets an explanation, an order and its pitches" with scen
   expect answer.stdout.contains("\nA 3 is 220 hertz, which is the same.\n")
 }
 
+const readme: Str = embed "../README.md"
+
+test "the README's first tuning runs as shown" with scenarios {
+  text =
+    readme.cut_text("    echo '").1?.cut_text("' | tmp/tune -\n").0 else panic("it has no score")
+  shown = run_tune("-", input: text).stdout.lines().map(line => "    {line}\n").join("")
+  expect shown.contains("Step 12.") and readme.contains(":\n\n{shown}\n")
+}
+
 test "a file that's missing is refused in a sentence" with scenarios {
   expect run_tune("missing") == refused("The score file does not exist.")
 }
